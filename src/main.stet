@@ -1,0 +1,40 @@
+// Reads the options, opens the socket, and serves until it's told to stop.
+import cli
+import io
+import logging
+import net
+import serving
+import tasks
+import ./gateway { BucketLength, Config, Gateway }
+import ./serve { SharedGateway }
+
+// A UDP gateway that keeps nothing for a sensor until it has echoed a cookie.
+data Options is cli.Cli {
+  listen: net.Address,         // where sensors send their hellos
+  bucket: BucketLength = 30s,  // the length of a time bucket
+}
+
+fn Options.config(self) -> Config { Config { bucket_length: @bucket } }
+
+// The exit code is 2 for a bad option, and 1 for any other failure.
+fn main() -> u8 {
+  options = cli.read<Options>("gateway") catch e { return cli.report(e) }
+  _serving = serving.begin()
+  socket = net.listen_udp(options.listen.host, options.listen.port) catch e {
+    return io.report(1, "gateway: {e}")
+  }
+
+  with Log = logging.JsonLogger.new() {
+    with SharedGateway = Gateway.new(options.config(), Clock.monotonic()) {
+      Console.line("listening on {options.listen}")
+      was_told_to_stop = tasks.cancel_when(
+        () => {
+          serve.answer_datagrams(socket)
+          tasks.is_canceled()
+        },
+        () => { _ = Signal.wait_for_term() },
+      )
+      if was_told_to_stop { 0 } else { io.report(1, "gateway: the socket failed") }
+    }
+  }
+}

@@ -1,0 +1,6 @@
+// A sensor's side of the protocol, for tests. It shares no code with the server's.
+pub fn first_hello() -> List<u8> { concat(["SG", [1, 1], [u8(0); 16]]) }
+
+pub fn is_cookie(reply: [u8]) -> Bool { reply.size == 20 and reply.starts_with(['S', 'G', 1, 2]) }
+
+pub fn bucket_of(cookie: [u8]) -> u64? { cookie.be64(4) }

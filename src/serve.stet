@@ -1,0 +1,32 @@
+// Connects the gateway to a socket and the clock.
+import net
+import ./cookies { Sender }
+import ./gateway { Gateway }
+
+// No datagram is larger. With a smaller limit, the runtime would drop the long ones unseen.
+const max_datagram_size = 65_536
+
+pub shared port SharedGateway = Gateway { answer }
+
+fn sender_of(peer: net.Peer) -> Sender {
+  endpoint = peer.endpoint() else panic("only a Unix socket's senders have no address")
+  Sender { address: endpoint.address, port: endpoint.port, zone: peer.zone }
+}
+
+// Answers each datagram before it reads the next, so a flood can only queue up in the socket's own
+// buffer, whose size is fixed. Returns when it's canceled, or if the socket fails.
+pub fn answer_datagrams(socket: net.Socket) {
+  var packet = List<u8>()
+  packet.reserve(max_datagram_size + 1)
+  loop {
+    packet.clear()
+    peer = match Udp.receive(socket, edit packet, max_datagram_size) {
+      :ok(_, peer) => peer
+      :refused | :timed_out => continue
+      :closed | :canceled | :malformed => return
+    }
+
+    reply = SharedGateway.answer(sender_of(peer), packet, Clock.monotonic()) else continue
+    _ = Udp.reply(socket, peer, reply)  // A sensor that gets no reply sends its hello again.
+  }
+}
