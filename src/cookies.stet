@@ -1,4 +1,4 @@
-// Issues cookies, without remembering any of them.
+// Issues and verifies cookies, without remembering any of them.
 import addr { Addr }
 import ./secrets { Secret }
 
@@ -10,6 +10,11 @@ pub type Bucket = u64
 pub data Sender { address: Addr, port: u16, zone: u32 = 0 }
 
 pub data Cookie { bucket: Bucket, tag: u64 }
+
+pub type CookieError = future_bucket | expired_bucket | wrong_tag
+
+// Shows that `sender` has just echoed a valid cookie, so it can receive at that address.
+pub check Verified { pub sender: Sender }
 
 pub type Issuer { pub readonly bucket: Bucket = 0, secret: Secret }
 
@@ -34,4 +39,13 @@ fn tagged_message(sender: Sender, bucket: Bucket) -> List<u8> {
 
 pub fn Issuer.issue(self, sender: Sender) -> Cookie {
   Cookie { bucket: @bucket, tag: @secret.tag(tagged_message(sender, @bucket)) }
+}
+
+pub fn Issuer.verify(self, sender: Sender, cookie: Cookie) -> Verified {
+  if cookie.bucket > @bucket { fail CookieError.future_bucket }
+  if @bucket - cookie.bucket > 1 { fail CookieError.expired_bucket }
+
+  // A tag is compared as one word, so the time that takes doesn't say how much of it was right.
+  if cookie.tag != @secret.tag(tagged_message(sender, cookie.bucket)) { fail CookieError.wrong_tag }
+  Verified { sender }
 }

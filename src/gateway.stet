@@ -1,15 +1,16 @@
 // All of the server's state, and what each datagram does to it. Nothing here waits.
 import ./cookies { Issuer, Sender }
+import ./sessions { Sessions }
 import ./wire
 
 pub type BucketLength = Duration where it >= 1s, "has to be at least 1s"
 
 pub data Config { bucket_length: BucketLength }
 
-pub type Gateway { config: Config, started: MonotonicTime, issuer: Issuer }
+pub type Gateway { config: Config, started: MonotonicTime, issuer: Issuer, sessions: Sessions }
 
 pub fn Gateway.new(config: Config, now: MonotonicTime) -> Gateway {
-  Gateway { config, started: now, issuer: Issuer.new() }
+  Gateway { config, started: now, issuer: Issuer.new(), sessions: Sessions.new() }
 }
 
 // Buckets follow the monotonic clock, so setting the date can't bring an old cookie back.
@@ -27,6 +28,10 @@ pub fn Gateway.answer(edit self, sender: Sender, packet: [u8], now: MonotonicTim
   @advance(now)
   reply: wire.Reply = match try wire.decode_hello(packet) {
     :first => :cookie(@issuer.issue(sender))
+    :second(cookie) => {
+      verified = @issuer.verify(sender, cookie) catch _ { return none }
+      :welcome(@sessions.admit(verified))
+    }
   }
 
   wire.encode_reply(reply)

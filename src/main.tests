@@ -1,6 +1,8 @@
 // These tests run the real main on a simulated network and clock.
-import server/scenarios { checkpoint, move_clock, send_sigterm, udp_connect_to, wait, write_bytes }
-import ./sensor { bucket_of, first_hello, is_cookie }
+import server/scenarios {
+  checkpoint, kill, move_clock, start, send_sigterm, udp_connect_to, wait, write_bytes,
+}
+import ./sensor { bucket_of, first_hello, is_cookie, is_welcome, second_hello }
 
 with scenarios
 
@@ -14,6 +16,11 @@ fn with_server(flags: [Str] = [], scene: fn()) {
 
 // Sends a datagram and returns the reply, which is empty if none comes.
 fn send(name: Str, packet: [u8]) -> List<u8> { write_bytes(name, packet, 100ms).bytes() }
+
+// Sends a first hello, and returns the second hello that echoes its cookie.
+fn fetch_echo(name: Str) -> List<u8> { second_hello(send(name, first_hello())) }
+
+fn shake_hands(name: Str) -> List<u8> { send(name, fetch_echo(name)) }
 
 test "a first hello gets a cookie of the sender's own, for the current bucket" {
   with_server(() => {
@@ -43,6 +50,49 @@ test "a packet that isn't a hello gets no reply" {
     expect send("ann", concat(["XG", hello[2..]])).is_empty()
     expect send("ann", concat(["SG", [2], hello[3..]])).is_empty()
     expect send("ann", send("ann", hello)).is_empty()
+  })
+}
+
+test "an echoed cookie opens one session, however often it's sent" {
+  with_server(() => {
+    echo = fetch_echo("ann")
+    welcome = send("ann", echo)
+    expect is_welcome(welcome)
+    expect send("ann", echo) == welcome
+
+    wait(30s)
+    expect send("ann", echo) == welcome
+    expect shake_hands("ann") == welcome
+
+    other_welcome = shake_hands("bo")
+    expect is_welcome(other_welcome) and other_welcome != welcome
+  })
+}
+
+test "a cookie that's stolen, damaged or old gets no reply, even once its session is open" {
+  with_server(() => {
+    echo = fetch_echo("ann")
+    if each(false, true) { expect is_welcome(send("ann", echo)) }
+    expect send("bo", echo).is_empty()
+
+    for at in 0..echo.size {
+      var damaged = copy echo
+      damaged[at] ^= 0x80
+      expect send("ann", damaged).is_empty()
+    }
+
+    wait(1m)
+    expect send("ann", echo).is_empty()
+  })
+}
+
+test "a cookie doesn't outlast a restart" {
+  with_server(() => {
+    echo = fetch_echo("ann")
+    kill()
+    start([])
+    expect send("ann", echo).is_empty()
+    expect is_welcome(shake_hands("ann"))
   })
 }
 
