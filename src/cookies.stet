@@ -1,5 +1,6 @@
 // Issues and verifies cookies, without remembering any of them.
 import addr { Addr }
+import logging
 import ./secrets { Secret }
 
 // The number of a time bucket, counted from the server's start.
@@ -16,15 +17,33 @@ pub type CookieError = future_bucket | expired_bucket | wrong_tag
 // Shows that `sender` has just echoed a valid cookie, so it can receive at that address.
 pub check Verified { pub sender: Sender }
 
-pub type Issuer { pub readonly bucket: Bucket = 0, secret: Secret }
+pub type BucketCount = u32 where it >= 1, "has to be at least 1"
 
-pub fn Issuer.new() -> Issuer { Issuer { secret: Secret.random() } }
+// The secret only changes between buckets, so a cookie's bucket says which secret tagged it.
+pub type Issuer {
+  buckets_per_secret: BucketCount,
+  pub readonly bucket: Bucket = 0,
+  secret: Secret,
+  previous_secret: Secret,  // the previous bucket's, which is usually the same
+}
 
-// Moves on to a later bucket.
+pub fn Issuer.new(buckets_per_secret: BucketCount) -> Issuer {
+  secret = Secret.random()
+  Issuer { buckets_per_secret, secret, previous_secret: secret }
+}
+
+// Moves on to a later bucket, and changes the secret if that's due. If buckets are skipped, no
+// cookie was issued in the previous one, so it doesn't matter which secret that gets.
 pub fn Issuer.advance(edit self, bucket: Bucket) {
   require bucket > @bucket
 
+  is_rotation_due = bucket / @buckets_per_secret > @bucket / @buckets_per_secret
   @bucket = bucket
+  @previous_secret = @secret
+  if is_rotation_due {
+    @secret = Secret.random()
+    logging.info("secret rotated", [("bucket", "{bucket}")])
+  }
 }
 
 // Only the address varies in size, so no two senders or buckets have the same message.
@@ -45,7 +64,9 @@ pub fn Issuer.verify(self, sender: Sender, cookie: Cookie) -> Verified {
   if cookie.bucket > @bucket { fail CookieError.future_bucket }
   if @bucket - cookie.bucket > 1 { fail CookieError.expired_bucket }
 
+  secret = if cookie.bucket == @bucket { @secret } else { @previous_secret }
+
   // A tag is compared as one word, so the time that takes doesn't say how much of it was right.
-  if cookie.tag != @secret.tag(tagged_message(sender, cookie.bucket)) { fail CookieError.wrong_tag }
+  if cookie.tag != secret.tag(tagged_message(sender, cookie.bucket)) { fail CookieError.wrong_tag }
   Verified { sender }
 }

@@ -1,20 +1,29 @@
 // All of the server's state, and what each datagram does to it. Nothing here waits.
-import ./cookies { Issuer, Sender }
+import ./cookies { BucketCount, Issuer, Sender }
 import ./sessions { Sessions }
 import ./wire
 
 pub type BucketLength = Duration where it >= 1s, "has to be at least 1s"
 
-pub data Config { bucket_length: BucketLength }
+pub data Config { bucket_length: BucketLength, buckets_per_secret: BucketCount }
 
 pub type Gateway { config: Config, started: MonotonicTime, issuer: Issuer, sessions: Sessions }
 
 pub fn Gateway.new(config: Config, now: MonotonicTime) -> Gateway {
-  Gateway { config, started: now, issuer: Issuer.new(), sessions: Sessions.new() }
+  Gateway {
+    config,
+    started: now,
+    issuer: Issuer.new(config.buckets_per_secret),
+    sessions: Sessions.new(),
+  }
 }
 
 // Buckets follow the monotonic clock, so setting the date can't bring an old cookie back.
 fn Gateway.bucket_at(self, now: MonotonicTime) -> Int { (now - @started) / @config.bucket_length }
+
+pub fn Gateway.next_bucket_at(self, now: MonotonicTime) -> MonotonicTime {
+  @started + @config.bucket_length * (@bucket_at(now) + 1)
+}
 
 // Moves on to the bucket that `now` is in.
 pub fn Gateway.advance(edit self, now: MonotonicTime) {

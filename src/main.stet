@@ -5,16 +5,20 @@ import logging
 import net
 import serving
 import tasks
+import ./cookies { BucketCount }
 import ./gateway { BucketLength, Config, Gateway }
 import ./serve { SharedGateway }
 
 // A UDP gateway that keeps nothing for a sensor until it has echoed a cookie.
 data Options is cli.Cli {
-  listen: net.Address,         // where sensors send their hellos
-  bucket: BucketLength = 30s,  // the length of a time bucket
+  listen: net.Address,                   // where sensors send their hellos
+  bucket: BucketLength = 30s,            // the length of a time bucket
+  buckets_per_secret: BucketCount = 20,  // how many buckets pass before the secret changes
 }
 
-fn Options.config(self) -> Config { Config { bucket_length: @bucket } }
+fn Options.config(self) -> Config {
+  Config { bucket_length: @bucket, buckets_per_secret: @buckets_per_secret }
+}
 
 // The exit code is 2 for a bad option, and 1 for any other failure.
 fn main() -> u8 {
@@ -27,13 +31,8 @@ fn main() -> u8 {
   with Log = logging.JsonLogger.new() {
     with SharedGateway = Gateway.new(options.config(), Clock.monotonic()) {
       Console.line("listening on {options.listen}")
-      was_told_to_stop = tasks.cancel_when(
-        () => {
-          serve.answer_datagrams(socket)
-          tasks.is_canceled()
-        },
-        () => { _ = Signal.wait_for_term() },
-      )
+      was_told_to_stop =
+        tasks.cancel_when(() => serve.run(socket), () => { _ = Signal.wait_for_term() })
       if was_told_to_stop { 0 } else { io.report(1, "gateway: the socket failed") }
     }
   }

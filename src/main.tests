@@ -86,6 +86,22 @@ test "a cookie that's stolen, damaged or old gets no reply, even once its sessio
   })
 }
 
+test "an idle server rotates its secret on time, and a handshake can span a rotation" {
+  with_server(["--bucket", "10s", "--buckets-per-secret", "3"], () => {
+    since = checkpoint()
+    wait(29s)
+    echo = fetch_echo("ann")
+    expect not since.was_logged("secret rotated")
+
+    wait(2s)
+    expect since.was_logged(`"msg":"secret rotated","bucket":"3"`)
+    expect is_welcome(send("ann", echo))
+
+    wait(1m)
+    expect since.log_lines().count(line => line.contains("secret rotated")) == 3
+  })
+}
+
 test "a cookie doesn't outlast a restart" {
   with_server(() => {
     echo = fetch_echo("ann")

@@ -1,12 +1,13 @@
 // Connects the gateway to a socket and the clock.
 import net
+import tasks
 import ./cookies { Sender }
 import ./gateway { Gateway }
 
 // No datagram is larger. With a smaller limit, the runtime would drop the long ones unseen.
 const max_datagram_size = 65_536
 
-pub shared port SharedGateway = Gateway { answer }
+pub shared port SharedGateway = Gateway { advance, answer, next_bucket_at }
 
 fn sender_of(peer: net.Peer) -> Sender {
   endpoint = peer.endpoint() else panic("only a Unix socket's senders have no address")
@@ -15,7 +16,7 @@ fn sender_of(peer: net.Peer) -> Sender {
 
 // Answers each datagram before it reads the next, so a flood can only queue up in the socket's own
 // buffer, whose size is fixed. Returns when it's canceled, or if the socket fails.
-pub fn answer_datagrams(socket: net.Socket) {
+fn answer_datagrams(socket: net.Socket) {
   var packet = List<u8>()
   packet.reserve(max_datagram_size + 1)
   loop {
@@ -29,4 +30,19 @@ pub fn answer_datagrams(socket: net.Socket) {
     reply = SharedGateway.answer(sender_of(peer), packet, Clock.monotonic()) else continue
     _ = Udp.reply(socket, peer, reply)  // A sensor that gets no reply sends its hello again.
   }
+}
+
+// Keeps the schedule while no datagrams arrive. `answer` doesn't rely on this being on time.
+fn advance_each_bucket() {
+  loop {
+    now = Clock.monotonic()
+    SharedGateway.advance(now)
+    if tasks.sleep(SharedGateway.next_bucket_at(now) - now) is not :woke { return }
+  }
+}
+
+// Returns true if it was canceled, and false if the socket failed.
+pub fn run(socket: net.Socket) -> Bool {
+  tasks.cancel_when(() => answer_datagrams(socket), advance_each_bucket)
+  tasks.is_canceled()
 }
