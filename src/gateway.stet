@@ -1,11 +1,11 @@
 // All of the server's state, and what each datagram does to it. Nothing here waits.
 import ./cookies { BucketCount, Issuer, Sender }
-import ./sessions { Sessions }
+import ./sessions { Limits, Sessions }
 import ./wire
 
 pub type BucketLength = Duration where it >= 1s, "has to be at least 1s"
 
-pub data Config { bucket_length: BucketLength, buckets_per_secret: BucketCount }
+pub data Config { bucket_length: BucketLength, buckets_per_secret: BucketCount, limits: Limits }
 
 pub type Gateway { config: Config, started: MonotonicTime, issuer: Issuer, sessions: Sessions }
 
@@ -14,7 +14,7 @@ pub fn Gateway.new(config: Config, now: MonotonicTime) -> Gateway {
     config,
     started: now,
     issuer: Issuer.new(config.buckets_per_secret),
-    sessions: Sessions.new(),
+    sessions: Sessions.new(config.limits),
   }
 }
 
@@ -30,6 +30,7 @@ pub fn Gateway.advance(edit self, now: MonotonicTime) {
   bucket = @bucket_at(now)
   if bucket <= @issuer.bucket { return }
   @issuer.advance(u64(bucket))
+  @sessions.expire(@issuer.bucket)
 }
 
 // Returns the reply to a datagram, or none if it's rejected.
@@ -39,7 +40,7 @@ pub fn Gateway.answer(edit self, sender: Sender, packet: [u8], now: MonotonicTim
     :first => :cookie(@issuer.issue(sender))
     :second(cookie) => {
       verified = @issuer.verify(sender, cookie) catch _ { return none }
-      :welcome(@sessions.admit(verified))
+      :welcome(@sessions.admit(verified, @issuer.bucket))
     }
   }
 

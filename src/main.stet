@@ -8,16 +8,22 @@ import tasks
 import ./cookies { BucketCount }
 import ./gateway { BucketLength, Config, Gateway }
 import ./serve { SharedGateway }
+import ./sessions { Limits }
 
 // A UDP gateway that keeps nothing for a sensor until it has echoed a cookie.
 data Options is cli.Cli {
   listen: net.Address,                   // where sensors send their hellos
   bucket: BucketLength = 30s,            // the length of a time bucket
   buckets_per_secret: BucketCount = 20,  // how many buckets pass before the secret changes
+  idle_buckets: BucketCount = 20,        // how many buckets a session lasts with no handshake
 }
 
 fn Options.config(self) -> Config {
-  Config { bucket_length: @bucket, buckets_per_secret: @buckets_per_secret }
+  Config {
+    bucket_length: @bucket,
+    buckets_per_secret: @buckets_per_secret,
+    limits: Limits { idle_buckets: @idle_buckets },
+  }
 }
 
 // The exit code is 2 for a bad option, and 1 for any other failure.

@@ -102,6 +102,32 @@ test "an idle server rotates its secret on time, and a handshake can span a rota
   })
 }
 
+test "each handshake keeps a session alive, and an idle one ends" {
+  with_server(["--bucket", "10s", "--idle-buckets", "3"], () => {
+    ann_welcome = shake_hands("ann")
+    bo_welcome = shake_hands("bo")
+    wait(38s)
+    expect shake_hands("ann") == ann_welcome
+    _ = send("bo", first_hello())  // Anyone could have forged this, so it doesn't count.
+
+    wait(2s)
+    expect shake_hands("ann") == ann_welcome
+    new_welcome = shake_hands("bo")
+    expect is_welcome(new_welcome) and new_welcome != bo_welcome
+  })
+}
+
+test "the shortest session still outlasts its cookie" {
+  with_server(["--bucket", "10s", "--idle-buckets", "1"], () => {
+    echo = fetch_echo("ann")
+    welcome = send("ann", echo)
+    wait(19s)
+    expect is_welcome(welcome) and send("ann", echo) == welcome
+    wait(1s)
+    expect send("ann", echo).is_empty()
+  })
+}
+
 test "a cookie doesn't outlast a restart" {
   with_server(() => {
     echo = fetch_echo("ann")
