@@ -40,7 +40,7 @@ pub fn Gateway.answer(edit self, sender: Sender, packet: [u8], now: MonotonicTim
     :first => :cookie(@issuer.issue(sender))
     :second(cookie) => {
       verified = @issuer.verify(sender, cookie) catch _ { return none }
-      :welcome(@sessions.admit(verified, @issuer.bucket))
+      :welcome(@sessions.admit(verified, @issuer.bucket) catch _ { return none })
     }
   }
 

@@ -8,21 +8,27 @@ import tasks
 import ./cookies { BucketCount }
 import ./gateway { BucketLength, Config, Gateway }
 import ./serve { SharedGateway }
-import ./sessions { Limits }
+import ./sessions { Limits, SessionCount }
 
 // A UDP gateway that keeps nothing for a sensor until it has echoed a cookie.
 data Options is cli.Cli {
-  listen: net.Address,                   // where sensors send their hellos
-  bucket: BucketLength = 30s,            // the length of a time bucket
-  buckets_per_secret: BucketCount = 20,  // how many buckets pass before the secret changes
-  idle_buckets: BucketCount = 20,        // how many buckets a session lasts with no handshake
+  listen: net.Address,                     // where sensors send their hellos
+  bucket: BucketLength = 30s,              // the length of a time bucket
+  buckets_per_secret: BucketCount = 20,    // how many buckets pass before the secret changes
+  idle_buckets: BucketCount = 20,          // how many buckets a session lasts with no handshake
+  max_sessions: SessionCount = 1_000_000,  // the most live sessions
+  max_per_network: SessionCount = 10_000,  // the most for one IPv4 address or IPv6 /64
 }
 
 fn Options.config(self) -> Config {
   Config {
     bucket_length: @bucket,
     buckets_per_secret: @buckets_per_secret,
-    limits: Limits { idle_buckets: @idle_buckets },
+    limits: Limits {
+      idle_buckets: @idle_buckets,
+      max_sessions: @max_sessions,
+      max_per_network: @max_per_network,
+    },
   }
 }
 

@@ -128,6 +128,16 @@ test "the shortest session still outlasts its cookie" {
   })
 }
 
+test "with no room, a newcomer waits for a session to end" {
+  with_server([each("--max-sessions", "--max-per-network"), "1", "--idle-buckets", "1"], () => {
+    welcome = shake_hands("ann")
+    expect shake_hands("bo").is_empty()
+    expect is_welcome(welcome) and shake_hands("ann") == welcome
+    wait(1m)
+    expect is_welcome(shake_hands("bo"))
+  })
+}
+
 test "a cookie doesn't outlast a restart" {
   with_server(() => {
     echo = fetch_echo("ann")

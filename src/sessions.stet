@@ -1,4 +1,5 @@
 // The live sessions. Opening one takes a `Verified`, which only a valid cookie can produce.
+import addr { Addr }
 import ./cookies { Bucket, BucketCount, Sender, Verified }
 
 // An id is random, so that nobody can guess another sensor's.
@@ -14,22 +15,49 @@ fn SessionId.random() -> SessionId {
 
 pub data Session { id: SessionId, last_seen: Bucket }
 
-// `idle_buckets` is at least 1, so a session outlasts any cookie that was accepted for it. If it
-// didn't, a replay of that cookie could open a second session.
-pub data Limits { idle_buckets: BucketCount }
+pub type SessionCount = Int where it >= 1, "has to be at least 1"
 
-pub type Sessions { limits: Limits, pub readonly live: Map<Sender, Session> = Map() }
+pub data Limits {
+  // This is at least 1, so a session outlasts any cookie that was accepted for it. If it didn't, a
+  // replay of that cookie could open a second session.
+  idle_buckets: BucketCount,
+  max_sessions: SessionCount,
+  max_per_network: SessionCount,
+}
+
+pub type NoRoom = server_full | network_full
+
+// One host can earn a cookie for each of its ports, and in IPv6 for each address of its /64. So all
+// of those share a quota.
+fn network_of(sender: Sender) -> Addr {
+  match sender.address {
+    :v4(bits) => :v4(bits)
+    :v6(prefix, _) => :v6(prefix, 0)
+  }
+}
+
+pub type Sessions {
+  limits: Limits,
+  pub readonly live: Map<Sender, Session> = Map(),
+  count_by_network: Map<Addr, Int> = Map(),
+}
 
 pub fn Sessions.new(limits: Limits) -> Sessions { Sessions { limits } }
 
-// Returns the id of the sender's session, which is created if it has none.
+// Returns the id of the sender's session, which is created if it has none. A newcomer never
+// displaces a session.
 pub fn Sessions.admit(edit self, verified: Verified, bucket: Bucket) -> SessionId {
   if edit @live.get(verified.sender) is some(session) {
     session.last_seen = bucket
     return session.id
   }
 
+  network = network_of(verified.sender)
+  if @live.size >= @limits.max_sessions { fail NoRoom.server_full }
+  if (@count_by_network.get(network) else 0) >= @limits.max_per_network { fail NoRoom.network_full }
+
   id = SessionId.random()
+  @count_by_network.increment(network)
   @live[verified.sender] = Session { id, last_seen: bucket }
   id
 }
@@ -38,5 +66,11 @@ pub fn Sessions.admit(edit self, verified: Verified, bucket: Bucket) -> SessionI
 pub fn Sessions.expire(edit self, bucket: Bucket) {
   idle_buckets = u64(@limits.idle_buckets)
   if bucket <= idle_buckets { return }
-  @live.retain((_, session) => session.last_seen >= bucket - idle_buckets)
+  oldest_kept = bucket - idle_buckets
+  for sender, session in @live {
+    if session.last_seen < oldest_kept { @count_by_network[network_of(sender)] -= 1 }
+  }
+
+  @count_by_network.retain((_, count) => count > 0)
+  @live.retain((_, session) => session.last_seen >= oldest_kept)
 }
