@@ -1,6 +1,7 @@
 // Issues and verifies cookies, without remembering any of them.
 import addr { Addr }
 import logging
+import ./rejections { Rejection }
 import ./secrets { Secret }
 
 // The number of a time bucket, counted from the server's start.
@@ -11,8 +12,6 @@ pub type Bucket = u64
 pub data Sender { address: Addr, port: u16, zone: u32 = 0 }
 
 pub data Cookie { bucket: Bucket, tag: u64 }
-
-pub type CookieError = future_bucket | expired_bucket | wrong_tag
 
 // Shows that `sender` has just echoed a valid cookie, so it can receive at that address.
 pub check Verified { pub sender: Sender }
@@ -61,12 +60,12 @@ pub fn Issuer.issue(self, sender: Sender) -> Cookie {
 }
 
 pub fn Issuer.verify(self, sender: Sender, cookie: Cookie) -> Verified {
-  if cookie.bucket > @bucket { fail CookieError.future_bucket }
-  if @bucket - cookie.bucket > 1 { fail CookieError.expired_bucket }
+  if cookie.bucket > @bucket { fail Rejection.future_bucket }
+  if @bucket - cookie.bucket > 1 { fail Rejection.expired_bucket }
 
   secret = if cookie.bucket == @bucket { @secret } else { @previous_secret }
 
   // A tag is compared as one word, so the time that takes doesn't say how much of it was right.
-  if cookie.tag != secret.tag(tagged_message(sender, cookie.bucket)) { fail CookieError.wrong_tag }
+  if cookie.tag != secret.tag(tagged_message(sender, cookie.bucket)) { fail Rejection.wrong_tag }
   Verified { sender }
 }

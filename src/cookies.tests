@@ -49,7 +49,7 @@ test "two servers give one sender different cookies" {
 }
 
 // Returns why the cookie is rejected, or none if it's accepted.
-fn Issuer.rejection(self, sender: Sender, cookie: Cookie) -> CookieError? {
+fn Issuer.rejection(self, sender: Sender, cookie: Cookie) -> Rejection? {
   verified = @verify(sender, cookie) catch e { return e }
   expect verified.sender == sender
   none

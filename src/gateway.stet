@@ -1,13 +1,22 @@
 // All of the server's state, and what each datagram does to it. Nothing here waits.
 import ./cookies { BucketCount, Issuer, Sender }
+import ./counts { Counts }
+import ./rejections { Rejection }
 import ./sessions { Limits, Sessions }
 import ./wire
 
-pub type BucketLength = Duration where it >= 1s, "has to be at least 1s"
+pub type Interval = Duration where it >= 1s, "has to be at least 1s"
 
-pub data Config { bucket_length: BucketLength, buckets_per_secret: BucketCount, limits: Limits }
+pub data Config { bucket_length: Interval, buckets_per_secret: BucketCount, limits: Limits }
 
-pub type Gateway { config: Config, started: MonotonicTime, issuer: Issuer, sessions: Sessions }
+pub type Gateway {
+  config: Config,
+  started: MonotonicTime,
+  issuer: Issuer,
+  sessions: Sessions,
+  counts: Counts = Counts {},
+  reported: Counts = Counts {},
+}
 
 pub fn Gateway.new(config: Config, now: MonotonicTime) -> Gateway {
   Gateway {
@@ -33,16 +42,40 @@ pub fn Gateway.advance(edit self, now: MonotonicTime) {
   @sessions.expire(@issuer.bucket)
 }
 
+fn Gateway.reply_to(edit self, sender: Sender, packet: [u8]) -> wire.Reply {
+  hello = wire.decode_hello(packet) else fail Rejection.malformed
+  @counts.hellos += 1
+  match hello {
+    :first => {
+      @counts.cookies_issued += 1
+      :cookie(@issuer.issue(sender))
+    }
+    :second(cookie) => {
+      verified = @issuer.verify(sender, cookie)
+      is_new = not @sessions.live.has(sender)
+      id = @sessions.admit(verified, @issuer.bucket)
+      if is_new { @counts.sessions_created += 1 }
+      :welcome(id)
+    }
+  }
+}
+
 // Returns the reply to a datagram, or none if it's rejected.
 pub fn Gateway.answer(edit self, sender: Sender, packet: [u8], now: MonotonicTime) -> List<u8>? {
   @advance(now)
-  reply: wire.Reply = match try wire.decode_hello(packet) {
-    :first => :cookie(@issuer.issue(sender))
-    :second(cookie) => {
-      verified = @issuer.verify(sender, cookie) catch _ { return none }
-      :welcome(@sessions.admit(verified, @issuer.bucket) catch _ { return none })
-    }
+  reply = @reply_to(sender, packet) catch reason {
+    @counts.rejections.increment(reason)
+    return none
   }
 
   wire.encode_reply(reply)
+}
+
+pub fn Gateway.count_unsent_reply(edit self) { @counts.replies_unsent += 1 }
+
+// Logs the counts as they stand at `now`.
+pub fn Gateway.report(edit self, now: MonotonicTime) {
+  @advance(now)
+  @counts.report(earlier: @reported, live_sessions: @sessions.live.size)
+  @reported = @counts
 }

@@ -6,18 +6,19 @@ import net
 import serving
 import tasks
 import ./cookies { BucketCount }
-import ./gateway { BucketLength, Config, Gateway }
+import ./gateway { Interval, Config, Gateway }
 import ./serve { SharedGateway }
 import ./sessions { Limits, SessionCount }
 
 // A UDP gateway that keeps nothing for a sensor until it has echoed a cookie.
 data Options is cli.Cli {
   listen: net.Address,                     // where sensors send their hellos
-  bucket: BucketLength = 30s,              // the length of a time bucket
+  bucket: Interval = 30s,                  // the length of a time bucket
   buckets_per_secret: BucketCount = 20,    // how many buckets pass before the secret changes
   idle_buckets: BucketCount = 20,          // how many buckets a session lasts with no handshake
   max_sessions: SessionCount = 1_000_000,  // the most live sessions
   max_per_network: SessionCount = 10_000,  // the most for one IPv4 address or IPv6 /64
+  report_every: Interval = 10s,            // how often the counts are logged
 }
 
 fn Options.config(self) -> Config {
@@ -43,8 +44,10 @@ fn main() -> u8 {
   with Log = logging.JsonLogger.new() {
     with SharedGateway = Gateway.new(options.config(), Clock.monotonic()) {
       Console.line("listening on {options.listen}")
-      was_told_to_stop =
-        tasks.cancel_when(() => serve.run(socket), () => { _ = Signal.wait_for_term() })
+      was_told_to_stop = tasks.cancel_when(
+        () => serve.run(socket, options.report_every),
+        () => { _ = Signal.wait_for_term() },
+      )
       if was_told_to_stop { 0 } else { io.report(1, "gateway: the socket failed") }
     }
   }

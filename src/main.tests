@@ -22,6 +22,11 @@ fn fetch_echo(name: Str) -> List<u8> { second_hello(send(name, first_hello())) }
 
 fn shake_hands(name: Str) -> List<u8> { send(name, fetch_echo(name)) }
 
+// Returns the log's lines, each from its level on.
+fn log_since(since: scenarios.Checkpoint) -> List<Text> {
+  since.log_lines().map(line => copy (line.cut_text(`"level":`).1 else panic("not JSON: {line}")))
+}
+
 test "a first hello gets a cookie of the sender's own, for the current bucket" {
   with_server(() => {
     cookie = send("ann", first_hello())
@@ -148,10 +153,54 @@ test "a cookie doesn't outlast a restart" {
   })
 }
 
-test "SIGTERM stops the server at once" {
+test "operators see the totals, and one warning for each reason since the last report" {
+  with_server(["--report-every", "2m", "--max-sessions", "1"], () => {
+    since = checkpoint()
+    echo = fetch_echo("ann")
+    for _ in 0..2 { _ = send("ann", echo) }
+    for _ in 0..3 { _ = send("bo", echo) }
+    for _ in 0..4 { _ = send("bo", "junk") }
+    _ = send("bo", List.filled(60_000, u8(0)))
+    _ = shake_hands("bo")
+    wait(1m)
+    _ = send("ann", echo)
+    expect since.log_lines().is_empty()
+
+    wait(1m)
+    totals = `"info","msg":"counts","hellos":9,"cookies_issued":2,"sessions_created":1,`
+      + `"live_sessions":1,"replies_unsent":0,"rejected_malformed":5,"rejected_future_bucket":0,`
+      + `"rejected_expired_bucket":1,"rejected_wrong_tag":3,"rejected_server_full":1,`
+      + `"rejected_network_full":0}`
+    expect log_since(since) == [
+      `"warn","msg":"rejected","reason":"malformed","packets":5}`,
+      `"warn","msg":"rejected","reason":"expired_bucket","packets":1}`,
+      `"warn","msg":"rejected","reason":"wrong_tag","packets":3}`,
+      `"warn","msg":"rejected","reason":"server_full","packets":1}`,
+      totals,
+    ]
+
+    later = checkpoint()
+    wait(2m)
+    expect log_since(later) == [totals]
+  })
+}
+
+test "an idle session leaves the count of live ones" {
+  with_server(["--idle-buckets", "1"], () => {
+    _ = shake_hands("ann")
+    wait(55s)
+    since = checkpoint()
+    wait(10s)
+    expect since.was_logged(`"sessions_created":1,"live_sessions":0,`)
+  })
+}
+
+test "SIGTERM stops the server at once, with a last report" {
   with_server(() => {
+    _ = shake_hands("ann")
     since = checkpoint()
     send_sigterm()
     expect since.exit_codes() == [0] and checkpoint().at - since.at < 1000
+    expect since.was_logged(`"live_sessions":1,`)
   })
 }

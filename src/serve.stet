@@ -7,7 +7,13 @@ import ./gateway { Gateway }
 // No datagram is larger. With a smaller limit, the runtime would drop the long ones unseen.
 const max_datagram_size = 65_536
 
-pub shared port SharedGateway = Gateway { advance, answer, next_bucket_at }
+pub shared port SharedGateway = Gateway {
+  advance,
+  answer,
+  count_unsent_reply,
+  next_bucket_at,
+  report,
+}
 
 fn sender_of(peer: net.Peer) -> Sender {
   endpoint = peer.endpoint() else panic("only a Unix socket's senders have no address")
@@ -28,7 +34,9 @@ fn answer_datagrams(socket: net.Socket) {
     }
 
     reply = SharedGateway.answer(sender_of(peer), packet, Clock.monotonic()) else continue
-    _ = Udp.reply(socket, peer, reply)  // A sensor that gets no reply sends its hello again.
+
+    // There's no second try, since a sensor that gets no reply sends its hello again.
+    if Udp.reply(socket, peer, reply) is not :sent { SharedGateway.count_unsent_reply() }
   }
 }
 
@@ -41,8 +49,18 @@ fn advance_each_bucket() {
   }
 }
 
+fn report_every(interval: Duration) {
+  while tasks.sleep(interval) is :woke { SharedGateway.report(Clock.monotonic()) }
+}
+
 // Returns true if it was canceled, and false if the socket failed.
-pub fn run(socket: net.Socket) -> Bool {
-  tasks.cancel_when(() => answer_datagrams(socket), advance_each_bucket)
+pub fn run(socket: net.Socket, report_interval: Duration) -> Bool {
+  tasks.cancel_when(
+    () => answer_datagrams(socket),
+    () => {
+      _ = tasks.all(advance_each_bucket, () => report_every(report_interval))
+    },
+  )
+  SharedGateway.report(Clock.monotonic())
   tasks.is_canceled()
 }

@@ -1,6 +1,7 @@
 // The live sessions. Opening one takes a `Verified`, which only a valid cookie can produce.
 import addr { Addr }
 import ./cookies { Bucket, BucketCount, Sender, Verified }
+import ./rejections { Rejection }
 
 // An id is random, so that nobody can guess another sensor's.
 pub data SessionId { high: u64, low: u64 }
@@ -24,8 +25,6 @@ pub data Limits {
   max_sessions: SessionCount,
   max_per_network: SessionCount,
 }
-
-pub type NoRoom = server_full | network_full
 
 // One host can earn a cookie for each of its ports, and in IPv6 for each address of its /64. So all
 // of those share a quota.
@@ -53,8 +52,10 @@ pub fn Sessions.admit(edit self, verified: Verified, bucket: Bucket) -> SessionI
   }
 
   network = network_of(verified.sender)
-  if @live.size >= @limits.max_sessions { fail NoRoom.server_full }
-  if (@count_by_network.get(network) else 0) >= @limits.max_per_network { fail NoRoom.network_full }
+  if @live.size >= @limits.max_sessions { fail Rejection.server_full }
+  if (@count_by_network.get(network) else 0) >= @limits.max_per_network {
+    fail Rejection.network_full
+  }
 
   id = SessionId.random()
   @count_by_network.increment(network)

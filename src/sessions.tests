@@ -1,7 +1,7 @@
 import ./cookies { Issuer }
 
 // Returns why the sender gets no session, or none if it gets one.
-fn Sessions.refusal(edit self, endpoint: Str, bucket: Bucket = 0) -> NoRoom? {
+fn Sessions.refusal(edit self, endpoint: Str, bucket: Bucket = 0) -> Rejection? {
   addr.Endpoint { address, port } = addr.parse_endpoint(endpoint) else panic("a bad endpoint")
   sender = Sender { address, port }
   issuer = Issuer.new(buckets_per_secret: 1)

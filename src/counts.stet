@@ -1,0 +1,36 @@
+// What operators see. Rejections are counted and then logged together, since a line for each would
+// let a flood fill the disk.
+import logging
+import ./rejections { Rejection }
+
+// Totals since the server started.
+pub data Counts {
+  hellos: Int = 0,  // first and second hellos, whether or not they were rejected
+  cookies_issued: Int = 0,
+  sessions_created: Int = 0,
+  replies_unsent: Int = 0,
+  rejections: Map<Rejection, Int> = Map(),
+}
+
+pub fn Counts.rejected(self, reason: Rejection) -> Int { @rejections.get(reason) else 0 }
+
+// Logs a warning for each reason that has come up since `earlier`, and then all of the totals.
+pub fn Counts.report(self, earlier: Counts, live_sessions: Int) {
+  var numbers: List<(LogLine, Int)> = [
+    ("hellos", @hellos),
+    ("cookies_issued", @cookies_issued),
+    ("sessions_created", @sessions_created),
+    ("live_sessions", live_sessions),
+    ("replies_unsent", @replies_unsent),
+  ]
+
+  for reason in Rejection.all {
+    numbers.push(("rejected_{reason}", @rejected(reason)))
+    packets = @rejected(reason) - earlier.rejected(reason)
+    if packets > 0 {
+      logging.log(:warn, "rejected", [("reason", "{reason}")], [("packets", packets)])
+    }
+  }
+
+  logging.log(:info, "counts", [], numbers)
+}
