@@ -7,6 +7,12 @@ import ./gateway { Gateway }
 // No datagram is larger. With a smaller limit, the runtime would drop the long ones unseen.
 const max_datagram_size = 65_536
 
+// While a reply waits for room in the socket, nobody else is answered.
+const max_reply_wait = 10ms
+
+// A receive begins again after this long, so that one which is stuck can't leave the server deaf.
+const max_receive_wait = 1s
+
 pub shared port SharedGateway = Gateway {
   advance,
   answer,
@@ -27,7 +33,9 @@ fn answer_datagrams(socket: net.Socket) {
   packet.reserve(max_datagram_size + 1)
   loop {
     packet.clear()
-    peer = match Udp.receive(socket, edit packet, max_datagram_size) {
+    received =
+      tasks.limit_waits(max_receive_wait, () => Udp.receive(socket, edit packet, max_datagram_size))
+    peer = match received {
       :ok(_, peer) => peer
       :refused | :timed_out => continue
       :closed | :canceled | :malformed => return
@@ -36,7 +44,8 @@ fn answer_datagrams(socket: net.Socket) {
     reply = SharedGateway.answer(sender_of(peer), packet, Clock.monotonic()) else continue
 
     // There's no second try, since a sensor that gets no reply sends its hello again.
-    if Udp.reply(socket, peer, reply) is not :sent { SharedGateway.count_unsent_reply() }
+    outcome = tasks.limit_waits(max_reply_wait, () => Udp.reply(socket, peer, reply))
+    if outcome is not :sent { SharedGateway.count_unsent_reply() }
   }
 }
 

@@ -1,0 +1,154 @@
+// These tests serve on a simulated network, where they can see inside the gateway.
+import fake_net
+import sim
+import ./gateway { Config }
+import ./sensor { first_hello, is_cookie, is_welcome, second_hello }
+import ./sessions { Limits }
+
+const config = Config {
+  bucket_length: 1s,
+  buckets_per_secret: 2,
+  limits: Limits { idle_buckets: 100_000, max_sessions: 100, max_per_network: 100 },
+}
+
+// What the honest sensors have done, as they saw it. Each entry has a sensor's address and a
+// packet.
+type Diary { echoes: List<(Text, List<u8>)> = [], welcomes: Set<(Text, List<u8>)> = Set() }
+
+fn Diary.note_echo(edit self, address: Str, echo: [u8]) { @echoes.push((address, echo)) }
+
+fn Diary.note_welcome(edit self, address: Str, welcome: [u8]) { @welcomes.add((address, welcome)) }
+
+shared port Honest = Diary { note_echo, note_welcome }
+
+with fake_net,
+  Udp = fake_net.FakeUdp {},
+  Honest = Diary {},
+  SharedGateway = Gateway.new(config, Clock.monotonic())
+
+fn listen() -> net.Socket { net.listen_udp("127.0.0.1", 9000) }
+
+fn with_server(clients: fn()) {
+  socket = listen()
+  tasks.cancel_when(clients, () => { _ = run(socket, report_interval: 1m) })
+}
+
+data Client { address: Text, socket: net.Socket }
+
+fn Client.new(address: Str) -> Client {
+  fake_net.at(address)
+  :ok(socket) = Udp.connect("127.0.0.1", 9000) else panic("the client has no socket")
+  Client { address, socket }
+}
+
+fn Client.send(self, packet: [u8]) { _ = Udp.write(@socket, packet) }
+
+// Returns nothing if no datagram comes in time.
+fn Client.receive(self) -> List<u8> {
+  var packet = List<u8>()
+  _ = tasks.limit_waits(200ms, () => Udp.receive(@socket, edit packet, 100))
+  packet
+}
+
+// Echoes each cookie twice, as if the first echo had been lost.
+fn Client.shake_hands(self) {
+  @send(first_hello())
+  for _ in 0..4 {
+    reply = @receive()
+    if is_welcome(reply) { Honest.note_welcome(@address, reply) }
+    if is_cookie(reply) {
+      Honest.note_echo(@address, second_hello(reply))
+      for _ in 0..2 { @send(second_hello(reply)) }
+    }
+  }
+}
+
+// Like a forger, it never sees its cookie, so it has to guess the tag.
+fn Client.flood(self) {
+  for guess in u8(0)..3 {
+    @send(first_hello())
+    @send(concat(["SG", [1, 3], [u8(0); 8], [guess; 8]]))
+  }
+}
+
+fn Client.replay_overheard_cookies(self) {
+  for _ in 0..4 {
+    _ = tasks.sleep(100ms)
+    for (_, echo) in copy Honest.echoes { @send(echo) }
+  }
+}
+
+fn Client.echo_too_late(self) {
+  @send(first_hello())
+  reply = @receive()
+  _ = tasks.sleep(2s)
+  if is_cookie(reply) { @send(second_hello(reply)) }
+}
+
+fn session_addresses() -> List<Text> {
+  SharedGateway.sessions.live.keys().map(sender => "{sender.address}").sorted()
+}
+
+// One thief shares an honest sensor's address, so it would show as a second session there.
+fn only_echoers_have_sessions() -> Bool {
+  addresses = session_addresses()
+  Set.of(addresses).size == addresses.size
+    and addresses.all(address => Honest.echoes.any(((echoer, _)) => echoer == address))
+}
+
+test "at every step, only the senders who echoed valid cookies have sessions" {
+  honest = [Client("192.0.2.1"), Client("192.0.2.2")]
+  thieves = [Client("192.0.2.1"), Client("198.51.100.1")]
+  forger = Client("198.51.100.2")
+  latecomer = Client("198.51.100.3")
+
+  sim.always(only_echoers_have_sessions, () => with_server(() => {
+    _ = tasks.sleep(1900ms)  // The secret changes during the handshakes.
+    fake_net.Network.set_faults(fake_net.Faults {
+      losses_per_1000: 100,
+      duplicates_per_1000: 200,
+      max_datagram_delay_ms: 80,
+    })
+
+    simulate(() => {
+      _ = tasks.all(
+        () => tasks.map_index(2, i => honest[i].shake_hands()),
+        () => tasks.map_index(2, i => thieves[i].replay_overheard_cookies()),
+        () => forger.flood(),
+        () => latecomer.echo_too_late(),
+      )
+    })
+
+    // Once the network is well, each honest sensor gets in, and has only ever seen one id.
+    fake_net.Network.set_faults(fake_net.no_faults)
+    for _ in 0..3 { _ = tasks.map_index(2, i => honest[i].shake_hands()) }
+    expect session_addresses() == ["192.0.2.1", "192.0.2.2"]
+    expect Honest.welcomes.map(((address, _)) => copy address).sorted() == session_addresses()
+  }))
+}
+
+test "a reply that can't be sent is counted, and the server carries on" {
+  client = Client("192.0.2.1")
+  with_server(() => {
+    Udp.reply.answer_next(each(:refused, :timed_out))
+    client.send(first_hello())
+    expect client.receive().is_empty() and SharedGateway.counts.replies_unsent == 1
+    client.shake_hands()
+    expect session_addresses() == ["192.0.2.1"]
+  })
+}
+
+test "a socket that fails ends the server" {
+  Udp.receive.answer_next(:closed)
+  expect not run(listen(), report_interval: 1m)
+}
+
+test "a reply that's stuck doesn't hold up the next sensor" {
+  stuck = Client("192.0.2.1")
+  next = Client("192.0.2.2")
+  with_server(() => simulate(replay: "lost_request(Udp.reply, 1)", () => {
+    stuck.send(first_hello())
+    next.shake_hands()
+    expect session_addresses() == ["192.0.2.2"]
+  }))
+}
