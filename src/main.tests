@@ -195,6 +195,51 @@ test "an idle session leaves the count of live ones" {
   })
 }
 
+data Transcript { replies: List<List<u8>>, log: List<Text>, output: Text }
+
+// Starts the server, and takes it through handshakes, rejections, two rotations and a shutdown.
+fn record_a_run() -> Transcript {
+  since = checkpoint()
+  start([])
+  var replies = List<List<u8>>()
+  for _ in 0..2 {
+    cookie = send("ann", first_hello())
+    echo = second_hello(cookie)
+    replies += [cookie, send("ann", echo), send("bo", echo), send("bo", "junk")]
+    wait(31s)
+  }
+
+  send_sigterm()
+  Transcript { replies, log: log_since(since), output: since.output() }
+}
+
+test "no secret reaches a reply or the log" {
+  with_server(["--buckets-per-secret", "1"], () => {
+    kill()
+    earlier_draws = Random.bytes.calls.size
+    run = record_a_run()
+
+    // The server draws random bytes for its secrets and its session ids, and for nothing else.
+    ids = run.replies.filter(reply => is_welcome(reply)).map(welcome => copy welcome[4..])
+    draws = Random.bytes.calls[earlier_draws..].filter_map(call => copy call.result)
+    secrets = draws.filter(draw => not ids.has(draw))
+    expect draws.size == 4 and secrets.size == 3
+    for secret in secrets {
+      for piece in secret.chunks(4) {
+        expect not run.replies.any(
+          reply => reply.contains(piece) or reply.contains(piece.reversed())
+        )
+      }
+    }
+
+    // A run with other secrets logs just the same, so they aren't there in any encoding.
+    other_run = record_a_run()
+    expect other_run.replies != run.replies
+    expect other_run.log == run.log and other_run.output == run.output
+    expect run.log.count(line => line.contains("secret rotated")) == 2
+  })
+}
+
 test "SIGTERM stops the server at once, with a last report" {
   with_server(() => {
     _ = shake_hands("ann")
