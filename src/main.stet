@@ -41,9 +41,10 @@ fn main() -> u8 {
     return io.report(1, "gateway: {e}")
   }
 
+  port = LocalPort.of_socket(socket) else return io.report(1, "gateway: the socket has no port")
   with Log = logging.JsonLogger.new() {
     with SharedGateway = Gateway.new(options.config(), Clock.monotonic()) {
-      Console.line("listening on {options.listen}")
+      Console.line("listening on {options.listen.line_with_port(port)}")
       was_told_to_stop = tasks.cancel_when(
         () => serve.run(socket, options.report_every),
         () => { _ = Signal.wait_for_term() },

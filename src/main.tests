@@ -240,6 +240,32 @@ test "no secret reaches a reply or the log" {
   })
 }
 
+test "a setting that would break a rule is refused" {
+  flag = each(
+    "--bucket=0s",
+    "--report-every=0s",
+    "--buckets-per-secret=0",
+    "--idle-buckets=0",
+    "--max-sessions=0",
+    "--max-per-network=0",
+  )
+  scenarios.run(main, autostart: false, () => {
+    expect scenarios.start_command("--listen 127.0.0.1:8090 {flag}").wait_for_exit(1s) == 2
+  })
+}
+
+test "with port 0, the ready line has the port that was picked" {
+  scenarios.run(main, autostart: false, () => {
+    since = checkpoint()
+    _server = scenarios.start_command("--listen 127.0.0.1:0")
+    wait(1s)
+    port =
+      since.output().trim().trim_prefix("listening on 127.0.0.1:").to_int() else panic("no port")
+    udp_connect_to("ann", net.Port.of(port) else panic("not a port"))
+    expect is_welcome(shake_hands("ann"))
+  })
+}
+
 test "SIGTERM stops the server at once, with a last report" {
   with_server(() => {
     _ = shake_hands("ann")
