@@ -36,6 +36,13 @@ pub fn Issuer.new(buckets_per_secret: BucketCount) -> Issuer {
 pub fn Issuer.advance(edit self, bucket: Bucket) {
   require bucket > @bucket
 
+  claim @bucket == bucket
+
+  // A change of secret never spoils a cookie that was issued in the bucket before.
+  claim if bucket == old @bucket + 1 {
+    every sender: Sender { @accepts(sender, (old self).issue(sender)) }
+  }
+
   is_rotation_due = bucket / @buckets_per_secret > @bucket / @buckets_per_secret
   @bucket = bucket
   @previous_secret = @secret
@@ -45,7 +52,6 @@ pub fn Issuer.advance(edit self, bucket: Bucket) {
   }
 }
 
-// Only the address varies in size, so no two senders or buckets have the same message.
 fn tagged_message(sender: Sender, bucket: Bucket) -> List<u8> {
   var message = List<u8>()
   message.put_be64(bucket)
@@ -55,11 +61,33 @@ fn tagged_message(sender: Sender, bucket: Bucket) -> List<u8> {
   message
 }
 
+// The tag covers all of the sender and the bucket, so no two of those share a message.
+pub proof fn messages_differ(a: Sender, a_bucket: Bucket, b: Sender, b_bucket: Bucket) {
+  claim if tagged_message(a, a_bucket) == tagged_message(b, b_bucket) {
+    a == b and a_bucket == b_bucket
+  }
+}
+
+// Whether the cookie is of this bucket or the one before, with that bucket's tag for this sender.
+pub spec fn Issuer.accepts(self, sender: Sender, cookie: Cookie) -> Bool {
+  if cookie.bucket == @bucket {
+    cookie.tag == @secret.tag(tagged_message(sender, cookie.bucket))
+  } else {
+    cookie.bucket + 1 == @bucket
+      and cookie.tag == @previous_secret.tag(tagged_message(sender, cookie.bucket))
+  }
+}
+
 pub fn Issuer.issue(self, sender: Sender) -> Cookie {
+  claim result.bucket == @bucket and @accepts(sender, result)
+
   Cookie { bucket: @bucket, tag: @secret.tag(tagged_message(sender, @bucket)) }
 }
 
 pub fn Issuer.verify(self, sender: Sender, cookie: Cookie) -> Verified {
+  claim succeeds == @accepts(sender, cookie)
+  claim if succeeds { result.sender == sender }
+
   if cookie.bucket > @bucket { fail Rejection.future_bucket }
   if @bucket - cookie.bucket > 1 { fail Rejection.expired_bucket }
 
