@@ -1,5 +1,5 @@
 // All of the server's state, and what each datagram does to it. Nothing here waits.
-import ./cookies { BucketCount, Issuer, Sender }
+import ./cookies { BucketCount, Cookie, Issuer, Sender }
 import ./counts { Counts }
 import ./rejections { Rejection }
 import ./sessions { Limits, Sessions }
@@ -60,8 +60,49 @@ fn Gateway.reply_to(edit self, sender: Sender, packet: [u8]) -> wire.Reply {
   }
 }
 
+// Whether the packet is a second hello, with a cookie that's valid for this sender. It reads the
+// bytes itself, so that the claims below cover the decoder too.
+spec fn Gateway.is_valid_echo(self, sender: Sender, packet: [u8]) -> Bool {
+  packet.size == 20
+    and packet.starts_with(['S', 'G', 1, 3])
+    and packet.be64(4) is some(bucket)
+    and packet.be64(12) is some(tag)
+    and @issuer.accepts(sender, Cookie { bucket, tag })
+}
+
 // Returns the reply to a datagram, or none if it's rejected.
 pub fn Gateway.answer(edit self, sender: Sender, packet: [u8], now: MonotonicTime) -> List<u8>? {
+  // A cookie is judged by the bucket that `now` is in.
+  claim @issuer.bucket == max(old @issuer.bucket, @bucket_at(now))
+
+  // No session is created or renewed, except the sender's own, by a valid cookie.
+  claim every owner, session in @sessions.live {
+    (old @sessions.live).get(owner) == session
+      or (owner == sender and @is_valid_echo(sender, packet))
+  }
+
+  // Nobody is welcomed without a valid cookie and a session.
+  claim if result is some(reply) and reply[3] == 4 {
+    @is_valid_echo(sender, packet)
+      and @sessions.live.get(sender) is some(session)
+      and session.last_seen == @issuer.bucket
+      and reply == wire.encode_reply(:welcome(session.id))
+  }
+
+  // No packet can end or replace a session while a cookie that was accepted for it is still valid.
+  claim every owner, session in old @sessions.live {
+    if session.last_seen + 1 >= @issuer.bucket {
+      @sessions.live.get(owner) is some(kept) and kept.id == session.id
+    }
+  }
+
+  // A valid cookie is always welcomed, if its sender has a session.
+  claim if @is_valid_echo(sender, packet) and @sessions.live.has(sender) {
+    result is some(reply) and reply[3] == 4
+  }
+
+  claim if result is some(reply) { reply.size <= packet.size }
+
   @advance(now)
   reply = @reply_to(sender, packet) catch reason {
     @counts.rejections.increment(reason)

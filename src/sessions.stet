@@ -36,16 +36,28 @@ fn network_of(sender: Sender) -> Addr {
 }
 
 pub type Sessions {
-  limits: Limits,
+  pub readonly limits: Limits,
   pub readonly live: Map<Sender, Session> = Map(),
   count_by_network: Map<Addr, Int> = Map(),
 }
+  claim @live.size <= @limits.max_sessions
 
 pub fn Sessions.new(limits: Limits) -> Sessions { Sessions { limits } }
 
 // Returns the id of the sender's session, which is created if it has none. A newcomer never
 // displaces a session.
 pub fn Sessions.admit(edit self, verified: Verified, bucket: Bucket) -> SessionId {
+  claim if succeeds {
+    @live.get(verified.sender) == Session { id: result, last_seen: bucket }
+  }
+
+  claim if (old @live).get(verified.sender) is some(session) { succeeds and result == session.id }
+  claim every other: Sender {
+    other == verified.sender or @live.get(other) == (old @live).get(other)
+  }
+
+  claim if fails { identical(self, old self) }
+
   if edit @live.get(verified.sender) is some(session) {
     session.last_seen = bucket
     return session.id
@@ -65,6 +77,11 @@ pub fn Sessions.admit(edit self, verified: Verified, bucket: Bucket) -> SessionI
 
 // Ends the sessions that have been idle for `idle_buckets` whole buckets, as `bucket` begins.
 pub fn Sessions.expire(edit self, bucket: Bucket) {
+  claim every sender, session in @live { (old @live).get(sender) == session }
+  claim every sender, session in old @live {
+    @live.has(sender) == (bucket <= session.last_seen + @limits.idle_buckets)
+  }
+
   idle_buckets = u64(@limits.idle_buckets)
   if bucket <= idle_buckets { return }
   oldest_kept = bucket - idle_buckets
