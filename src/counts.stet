@@ -5,14 +5,14 @@ import ./rejections { Rejection }
 
 // Totals since the server started.
 pub data Counts {
-  hellos: Int = 0,  // first and second hellos, whether or not they were rejected
-  cookies_issued: Int = 0,
-  sessions_created: Int = 0,
-  replies_unsent: Int = 0,
-  rejections: Map<Rejection, Int> = Map(),
+  hellos: Size = 0,  // first and second hellos, whether or not they were rejected
+  cookies_issued: Size = 0,
+  sessions_created: Size = 0,
+  replies_unsent: Size = 0,
+  rejections: Map<Rejection, Size> = Map(),
 }
 
-pub fn Counts.rejected(self, reason: Rejection) -> Int { @rejections.get(reason) else 0 }
+pub fn Counts.rejected(self, reason: Rejection) -> Size { @rejections.get(reason) else 0 }
 
 // Logs a warning for each reason that has come up since `earlier`, and then all of the totals.
 pub fn Counts.report(self, earlier: Counts, live_sessions: Int) {

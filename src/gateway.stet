@@ -96,16 +96,29 @@ pub fn Gateway.answer(edit self, sender: Sender, packet: [u8], now: MonotonicTim
     }
   }
 
-  // A valid cookie is always welcomed, if its sender has a session.
-  claim if @is_valid_echo(sender, packet) and @sessions.live.has(sender) {
-    result is some(reply) and reply[3] == 4
+  // A valid cookie is only turned away if its sender has no session, and there's no room for one.
+  claim if @is_valid_echo(sender, packet) {
+    match result {
+      some(reply) => reply[3] == 4
+      none => not @sessions.live.has(sender) and not @sessions.has_room_for(sender)
+    }
+  }
+
+  // A first hello always gets a cookie, which is valid as soon as it's echoed.
+  claim if packet.size == 20 and packet.starts_with(['S', 'G', 1, 1]) {
+    result is some(reply)
+      and reply.size == 20
+      and reply.starts_with(['S', 'G', 1, 2])
+      and reply.be64(4) == @issuer.bucket
+      and reply.be64(12) is some(tag)
+      and @issuer.accepts(sender, Cookie { bucket: @issuer.bucket, tag })
   }
 
   claim if result is some(reply) { reply.size <= packet.size }
 
   @advance(now)
   reply = @reply_to(sender, packet) catch reason {
-    @counts.rejections.increment(reason)
+    @counts.rejections.get_or_insert(reason, 0) += 1
     return none
   }
 

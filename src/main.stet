@@ -1,4 +1,6 @@
 // Reads the options, opens the socket, and serves until it's told to stop.
+must only panic explicitly
+
 import cli
 import io
 import logging

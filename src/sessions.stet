@@ -41,8 +41,18 @@ pub type Sessions {
   count_by_network: Map<Addr, Int> = Map(),
 }
   claim @live.size <= @limits.max_sessions
+  claim every network: Addr {
+    (@count_by_network.get(network) else 0)
+      == @live.count((sender, _) => network_of(sender) == network)
+  }
+  claim every _, count in @count_by_network { count <= @limits.max_per_network }
 
 pub fn Sessions.new(limits: Limits) -> Sessions { Sessions { limits } }
+
+pub spec fn Sessions.has_room_for(self, sender: Sender) -> Bool {
+  neighbors = @live.count((owner, _) => network_of(owner) == network_of(sender))
+  @live.size < @limits.max_sessions and neighbors < @limits.max_per_network
+}
 
 // Returns the id of the sender's session, which is created if it has none. A newcomer never
 // displaces a session.
@@ -56,6 +66,7 @@ pub fn Sessions.admit(edit self, verified: Verified, bucket: Bucket) -> SessionI
     other == verified.sender or @live.get(other) == (old @live).get(other)
   }
 
+  claim succeeds == ((old @live).has(verified.sender) or (old self).has_room_for(verified.sender))
   claim if fails { identical(self, old self) }
 
   if edit @live.get(verified.sender) is some(session) {
@@ -86,6 +97,18 @@ pub fn Sessions.expire(edit self, bucket: Bucket) {
   if bucket <= idle_buckets { return }
   oldest_kept = bucket - idle_buckets
   for sender, session in @live {
+    invariant every network: Addr {
+      (@count_by_network.get(network) else 0)
+        == @live.count(
+          (owner, other) => network_of(owner) == network and other.last_seen >= oldest_kept
+        )
+          + _rest.entry_list().count(
+            entry => network_of(entry.key) == network and entry.value.last_seen < oldest_kept
+          )
+    }
+
+    invariant every _, count in @count_by_network { count <= @limits.max_per_network }
+
     if session.last_seen < oldest_kept { @count_by_network[network_of(sender)] -= 1 }
   }
 
