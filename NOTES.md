@@ -18,3 +18,14 @@
 5. The secret never appears in a log or a reply.
 6. Nobody can use the server to multiply a flood: a packet gets at most one reply, which is no
    larger than the packet.
+
+## Other rules
+- A session belongs to an address and port, so a sensor whose port changes gets a new session. A
+  link-local address on another network interface is another sender.
+- A replay of a valid cookie renews its session, as a new handshake does. A first hello doesn't.
+- When there's no room, the newcomer is turned away. No live session is ended for it.
+- Buckets count from the server's start, on the monotonic clock, so setting the date changes nothing.
+- A restart ends every session, makes every cookie invalid and resets the counts. Two servers don't
+  accept each other's cookies.
+- The log names no sender, since the address on a rejected packet may be forged.
+- A reply that the socket can't take within 10 ms is dropped. Its cookie or session still counts.
