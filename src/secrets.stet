@@ -1,6 +1,5 @@
 // The secret that cookies are tagged with. Only this module can read one, and all that it lets out
 // is a tag.
-import arrays
 import siphash
 
 const key_size = 16
@@ -10,8 +9,8 @@ sealed Hidden
 pub type Secret { key: Hidden<[u8; key_size]> }
 
 pub fn Secret.random() -> Secret {
-  bytes = Random.bytes(key_size)
-  key: [u8; key_size] = arrays.filled_by(i => bytes[i])
+  var key = [u8(0); key_size]
+  for at, byte in Random.bytes(key_size) { key[at] = byte }
   Secret { key: Hidden(key) }
 }
 
