@@ -76,8 +76,8 @@ compiler lets only src/secrets.stet read the secret.
 
 Only tested:
 - That the secret changes on schedule, and reaches no reply or log line.
-- The counts, the reasons for rejections, when an idle session ends, and which addresses share a
-  network's quota.
+- Which bucket a time falls in, when an idle session ends, and which addresses share a quota.
+- The counts, and the reasons for rejections.
 - The loop around the socket and the clock. A simulation with thieves, forgers and a faulty network
   checks at every step that only the senders who echoed valid cookies have sessions.
 - Memory. test/flood.py checks that 100,000 forgers don't make the built server grow, and then opens
