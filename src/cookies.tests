@@ -1,6 +1,12 @@
 import siphash
 
-// Each secret is one byte sixteen times: 1 for the first, 2 for the second, and so on.
+// The key of the first secret, the second, and so on. No byte is in two places.
+fn nth_key(n: u8) -> [u8; 16] {
+  var key = [u8(0); 16]
+  for at in 0..16 { key[at] = 16 * n + u8(at) }
+  key
+}
+
 shared type CountingRandom { draws: u8 = 0 }
 
 CountingRandom is Random {
@@ -8,7 +14,7 @@ CountingRandom is Random {
 
   fn bytes(edit self, n: Int) -> List<u8> {
     @draws += 1
-    List.filled(n, @draws)
+    copy nth_key(@draws)[..n]
   }
 }
 
@@ -18,7 +24,7 @@ test "a tag is SipHash-2-4 of the bucket, port, zone and address" with Random = 
   var issuer = Issuer.new(buckets_per_secret: 10)
   issuer.advance(7)
   message: List<u8> = [0, 0, 0, 0, 0, 0, 0, 7, 0x12, 0x34, 0, 0, 0, 0, 192, 0, 2, 1]
-  expect issuer.issue(ann) == Cookie { bucket: 7, tag: siphash.siphash([1; 16], message) }
+  expect issuer.issue(ann) == Cookie { bucket: 7, tag: siphash.siphash(nth_key(1), message) }
 }
 
 test "the secret changes on schedule, even if that bucket is skipped"
@@ -26,7 +32,7 @@ test "the secret changes on schedule, even if that bucket is skipped"
   var issuer = Issuer.new(buckets_per_secret: 3)
   for (bucket, secret) in [(1, 1), (2, 1), (3, 2), (5, 2), (7, 3), (8, 3), (100, 4)] {
     issuer.advance(u64(bucket))
-    key = [u8(secret); 16]
+    key = nth_key(u8(secret))
     expect issuer.issue(ann).tag == siphash.siphash(key, tagged_message(ann, u64(bucket)))
   }
 }
@@ -37,7 +43,7 @@ test "whoever learns an old secret can't make a cookie for a later bucket"
   for bucket in u64(2)..=3 {
     issuer.advance(bucket)
     for claimed in u64(2)..=bucket {
-      tag = siphash.siphash([1; 16], tagged_message(ann, claimed))
+      tag = siphash.siphash(nth_key(1), tagged_message(ann, claimed))
       expect issuer.rejection(ann, Cookie { bucket: claimed, tag }) == :wrong_tag
     }
   }
