@@ -27,6 +27,11 @@ pub type Issuer {
 }
 
 pub fn Issuer.new(buckets_per_secret: BucketCount) -> Issuer {
+  claim result.bucket == 0 and result.buckets_per_secret == buckets_per_secret
+  claim last Secret.random returned fresh
+    and identical(result.secret, fresh)
+    and identical(result.previous_secret, fresh)
+
   secret = Secret.random()
   Issuer { buckets_per_secret, secret, previous_secret: secret }
 }
@@ -36,7 +41,17 @@ pub fn Issuer.new(buckets_per_secret: BucketCount) -> Issuer {
 pub fn Issuer.advance(edit self, bucket: Bucket) {
   require bucket > @bucket
 
-  claim @bucket == bucket
+  claim @bucket == bucket and @buckets_per_secret == old @buckets_per_secret
+
+  // The secret is replaced as each multiple of `buckets_per_secret` is reached, and only then.
+  claim if bucket - bucket % @buckets_per_secret > old @bucket {
+    last Secret.random returned fresh and identical(@secret, fresh)
+  } else {
+    identical(@secret, old @secret)
+  }
+
+  // Nothing is kept of any secret before the one that was just in use.
+  claim identical(@previous_secret, old @secret)
 
   // A change of secret never spoils a cookie that was issued in the bucket before.
   claim if bucket == old @bucket + 1 {
