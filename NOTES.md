@@ -21,7 +21,8 @@
 
 ## Other rules
 - A session belongs to an address and port, so a sensor whose port changes gets a new session. A
-  link-local address on another network interface is another sender.
+  link-local address on another network interface is another sender, though all of fe80::/64 shares
+  one quota.
 - A replay of a valid cookie renews its session, as a new handshake does. A first hello doesn't.
 - When there's no room, the newcomer is turned away. No live session is ended for it.
 - Buckets count from the server's start, on the monotonic clock, so setting the date changes nothing.

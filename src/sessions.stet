@@ -35,6 +35,20 @@ fn network_of(sender: Sender) -> Addr {
   }
 }
 
+// Whether two senders have the same IPv4 address, or IPv6 addresses whose first 64 bits agree.
+spec fn are_neighbors(a: Sender, b: Sender) -> Bool {
+  match (a.address, b.address) {
+    (:v4(a_bits), :v4(b_bits)) => a_bits == b_bits
+    (:v6(a_prefix, _), :v6(b_prefix, _)) => a_prefix == b_prefix
+    else => false
+  }
+}
+
+// Nobody uses up a stranger's quota, and nobody gets a new one by changing port or host bits.
+pub proof fn only_neighbors_share_a_quota(a: Sender, b: Sender) {
+  claim (network_of(a) == network_of(b)) == are_neighbors(a, b)
+}
+
 pub type Sessions {
   pub readonly limits: Limits,
   pub readonly live: Map<Sender, Session> = Map(),
@@ -45,7 +59,8 @@ pub type Sessions {
     (@count_by_network.get(network) else 0)
       == @live.count((sender, _) => network_of(sender) == network)
   }
-  claim every _, count in @count_by_network { count <= @limits.max_per_network }
+  // A network that has no sessions isn't remembered.
+  claim every _, count in @count_by_network { 1 <= count <= @limits.max_per_network }
 
 pub fn Sessions.new(limits: Limits) -> Sessions { Sessions { limits } }
 

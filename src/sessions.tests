@@ -1,13 +1,16 @@
 import ./cookies { Issuer }
 
 // Returns why the sender gets no session, or none if it gets one.
-fn Sessions.refusal(edit self, endpoint: Str, bucket: Bucket = 0) -> Rejection? {
-  addr.Endpoint { address, port } = addr.parse_endpoint(endpoint) else panic("a bad endpoint")
-  sender = Sender { address, port }
+fn Sessions.refusal_of(edit self, sender: Sender, bucket: Bucket = 0) -> Rejection? {
   issuer = Issuer.new(buckets_per_secret: 1)
   verified = issuer.verify(sender, issuer.issue(sender)) catch _ { panic("the cookie is fresh") }
   _ = @admit(verified, bucket) catch e { return e }
   none
+}
+
+fn Sessions.refusal(edit self, endpoint: Str, bucket: Bucket = 0) -> Rejection? {
+  addr.Endpoint { address, port } = addr.parse_endpoint(endpoint) else panic("a bad endpoint")
+  @refusal_of(Sender { address, port }, bucket)
 }
 
 const limits = Limits { idle_buckets: 1, max_sessions: 5, max_per_network: 2 }
@@ -35,4 +38,32 @@ test "a session that ends gives its place back, and leaves nothing behind" {
 
   sessions.expire(4)
   expect sessions.live.is_empty() and sessions.count_by_network.is_empty()
+}
+
+// Whether `b` is turned away once `a` has their network's only place.
+fn share_a_quota(a: Sender, b: Sender) -> Bool {
+  var sessions = Sessions.new(Limits { ..limits, max_per_network: 1 })
+  expect sessions.refusal_of(a) is none
+  sessions.refusal_of(b) == :network_full
+}
+
+test "every bit of an IPv4 address or an IPv6 /64 tells networks apart, and nothing else does" (
+  sender: Sender,
+) {
+  expect share_a_quota(sender, Sender { ..sender, port: sender.port ^ 1 })
+  expect share_a_quota(sender, Sender { ..sender, zone: sender.zone ^ 1 })
+  match sender.address {
+    :v4(bits) => {
+      for at in 0..32 {
+        expect not share_a_quota(sender, Sender { ..sender, address: :v4(bits ^ (1 << at)) })
+      }
+
+      expect not share_a_quota(sender, Sender { ..sender, address: :v6(bits, 0) })
+    }
+    :v6(prefix, host) => for at in 0..64 {
+      bit = u64(1) << at
+      expect not share_a_quota(sender, Sender { ..sender, address: :v6(prefix ^ bit, host) })
+      expect share_a_quota(sender, Sender { ..sender, address: :v6(prefix, host ^ bit) })
+    }
+  }
 }
