@@ -20,7 +20,7 @@ pub type BucketCount = u32 where it >= 1, "has to be at least 1"
 
 // The secret only changes between buckets, so a cookie's bucket says which secret tagged it.
 pub type Issuer {
-  buckets_per_secret: BucketCount,
+  pub readonly buckets_per_secret: BucketCount,
   pub readonly bucket: Bucket = 0,
   secret: Secret,
   previous_secret: Secret,  // the previous bucket's, which is usually the same

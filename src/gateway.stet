@@ -17,8 +17,48 @@ pub type Gateway {
   counts: Counts = Counts {},
   reported: Counts = Counts {},
 }
+  claim @sessions.limits == @config.limits
+  claim @issuer.buckets_per_secret == @config.buckets_per_secret
+
+  // A session ends once it has been idle for `idle_buckets` whole buckets.
+  claim every _, session in @sessions.live {
+    session.last_seen <= @issuer.bucket <= session.last_seen + @config.limits.idle_buckets
+  }
+
+  // Nothing ends or replaces a session before then, be it a packet, a timer or a report.
+  claim every method {
+    every owner, session in old @sessions.live {
+      if @issuer.bucket <= session.last_seen + @config.limits.idle_buckets {
+        @sessions.live.get(owner) is some(kept)
+          and kept.id == session.id
+          and kept.last_seen >= session.last_seen
+      }
+    }
+  }
+
+  // Nothing spoils a valid cookie before the bucket after its own has ended.
+  claim every method {
+    every sender: Sender, cookie: Cookie {
+      if (old @issuer).accepts(sender, cookie) and @issuer.bucket <= cookie.bucket + 1 {
+        @issuer.accepts(sender, cookie)
+      }
+    }
+  }
+
+  // Only a packet creates or renews a session, and `answer` says which packets do.
+  claim every method except [answer, reply_to] {
+    every owner, session in @sessions.live { (old @sessions.live).get(owner) == session }
+  }
+
+  // The buckets never move or go back, so an expired cookie stays expired.
+  claim every method {
+    @config == old @config and @started == old @started and @issuer.bucket >= old @issuer.bucket
+  }
 
 pub fn Gateway.new(config: Config, now: MonotonicTime) -> Gateway {
+  claim result.config == config and result.started == now and result.issuer.bucket == 0
+  claim result.sessions.live.is_empty()
+
   Gateway {
     config,
     started: now,
@@ -28,7 +68,14 @@ pub fn Gateway.new(config: Config, now: MonotonicTime) -> Gateway {
 }
 
 // Buckets follow the monotonic clock, so setting the date can't bring an old cookie back.
-fn Gateway.bucket_at(self, now: MonotonicTime) -> Int { (now - @started) / @config.bucket_length }
+fn Gateway.bucket_at(self, now: MonotonicTime) -> Int {
+  claim if now >= @started {
+    length = @config.bucket_length.micros()
+    result * length <= (now - @started).micros() < (result + 1) * length
+  }
+
+  (now - @started) / @config.bucket_length
+}
 
 pub fn Gateway.next_bucket_at(self, now: MonotonicTime) -> MonotonicTime {
   @started + @config.bucket_length * (@bucket_at(now) + 1)
@@ -36,6 +83,8 @@ pub fn Gateway.next_bucket_at(self, now: MonotonicTime) -> MonotonicTime {
 
 // Moves on to the bucket that `now` is in.
 pub fn Gateway.advance(edit self, now: MonotonicTime) {
+  claim @issuer.bucket == max(old @issuer.bucket, @bucket_at(now))
+
   bucket = @bucket_at(now)
   if bucket <= @issuer.bucket { return }
   @issuer.advance(u64(bucket))

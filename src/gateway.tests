@@ -120,3 +120,29 @@ test "a cookie expires exactly as the second bucket after its own begins" {
   expect gateway.answer(Who.ann.sender(), echo, started + 30s - 1us) is not none
   expect gateway.answer(Who.ann.sender(), echo, started + each(30s, 24h * 36_500)) is none
 }
+
+test "a cookie lasts at least one bucket's length and less than two, whenever it's issued" (
+  extra_micros: u32,
+  issued_micros: u32,
+) {
+  length = 1s + 1us * extra_micros
+  started = Clock.monotonic()
+  issued = started + 1us * issued_micros
+  var gateway = Gateway.new(Config { ..config, bucket_length: length }, started)
+  cookie = gateway.answer(Who.ann.sender(), first_hello(), issued)
+  echo = second_hello(cookie else panic("a first hello is always answered"))
+  expect gateway.answer(Who.ann.sender(), echo, issued + length) is not none
+  expect gateway.answer(Who.ann.sender(), echo, issued + length * 2) is none
+
+  // A stale reading of the clock doesn't bring it back.
+  expect gateway.answer(Who.ann.sender(), echo, each(issued, started - 1h)) is none
+}
+
+test "the timer is set for the first instant of the next bucket" (elapsed_micros: u32) {
+  started = Clock.monotonic()
+  gateway = Gateway.new(config, started)
+  now = started + 1us * elapsed_micros
+  next = gateway.next_bucket_at(now)
+  expect gateway.bucket_at(next - 1us) == gateway.bucket_at(now)
+  expect gateway.bucket_at(next) == gateway.bucket_at(now) + 1
+}
