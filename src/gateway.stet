@@ -1,5 +1,5 @@
 // All of the server's state, and what each datagram does to it. Nothing here waits.
-import ./cookies { BucketCount, Cookie, Issuer, Sender }
+import ./cookies { Bucket, BucketCount, Cookie, Issuer, Sender }
 import ./counts { Counts }
 import ./rejections { Rejection }
 import ./sessions { Limits, Sessions }
@@ -109,14 +109,37 @@ fn Gateway.reply_to(edit self, sender: Sender, packet: [u8]) -> wire.Reply {
   }
 }
 
-// Whether the packet is a second hello, with a cookie that's valid for this sender. It reads the
-// bytes itself, so that the claims below cover the decoder too.
+// These read the bytes themselves, so that the claims below cover the decoder too.
+spec fn is_hello(packet: [u8], kind: u8) -> Bool {
+  packet.size == 20 and packet.starts_with(['S', 'G', 1, kind])
+}
+
+// Whether the packet is a second hello, with a cookie that's valid for this sender.
 spec fn Gateway.is_valid_echo(self, sender: Sender, packet: [u8]) -> Bool {
-  packet.size == 20
-    and packet.starts_with(['S', 'G', 1, 3])
+  is_hello(packet, kind: 3)
     and packet.be64(4) is some(bucket)
     and packet.be64(12) is some(tag)
     and @issuer.accepts(sender, Cookie { bucket, tag })
+}
+
+// The reason that README.md gives for a packet, if it was rejected.
+spec fn Gateway.reason_to_reject(self, sender: Sender, packet: [u8]) -> Rejection {
+  if not is_hello(packet, kind: 3) { return :malformed }
+  bucket = packet.be64(4) else return :malformed
+  if bucket > @issuer.bucket { return :future_bucket }
+  if bucket + 1 < @issuer.bucket { return :expired_bucket }
+  if not @is_valid_echo(sender, packet) { return :wrong_tag }
+  if @sessions.live.size == @config.limits.max_sessions { :server_full } else { :network_full }
+}
+
+// Whether the sender has a session that lasts into this bucket.
+spec fn Gateway.has_session(self, sender: Sender, bucket: Bucket) -> Bool {
+  @sessions.live.get(sender) is some(session)
+    and bucket <= session.last_seen + @config.limits.idle_buckets
+}
+
+spec fn one_if(condition: Bool) -> Int {
+  if condition { 1 } else { 0 }
 }
 
 // Returns the reply to a datagram, or none if it's rejected.
@@ -135,7 +158,10 @@ pub fn Gateway.answer(edit self, sender: Sender, packet: [u8], now: MonotonicTim
     @is_valid_echo(sender, packet)
       and @sessions.live.get(sender) is some(session)
       and session.last_seen == @issuer.bucket
-      and reply == wire.encode_reply(:welcome(session.id))
+      and reply.size == 20
+      and reply.starts_with(['S', 'G', 1, 4])
+      and reply.be64(4) == session.id.high
+      and reply.be64(12) == session.id.low
   }
 
   // No packet can end or replace a session while a cookie that was accepted for it is still valid.
@@ -154,7 +180,7 @@ pub fn Gateway.answer(edit self, sender: Sender, packet: [u8], now: MonotonicTim
   }
 
   // A first hello always gets a cookie, which is valid as soon as it's echoed.
-  claim if packet.size == 20 and packet.starts_with(['S', 'G', 1, 1]) {
+  claim if is_hello(packet, kind: 1) {
     result is some(reply)
       and reply.size == 20
       and reply.starts_with(['S', 'G', 1, 2])
@@ -163,7 +189,39 @@ pub fn Gateway.answer(edit self, sender: Sender, packet: [u8], now: MonotonicTim
       and @issuer.accepts(sender, Cookie { bucket: @issuer.bucket, tag })
   }
 
+  // Only those two get a reply, so two servers can't be set to answer each other.
+  claim if result is not none { is_hello(packet, kind: 1) or @is_valid_echo(sender, packet) }
   claim if result is some(reply) { reply.size <= packet.size }
+
+  // Without a valid cookie, a packet changes nothing but the counts and what its time changes.
+  claim if not @is_valid_echo(sender, packet) {
+    identical(self, Gateway { ..(old self), issuer: @issuer, sessions: @sessions, counts: @counts })
+      and if @issuer.bucket == old @issuer.bucket {
+        identical(@issuer, old @issuer) and identical(@sessions, old @sessions)
+      }
+  }
+
+  // Each packet is counted once, and a rejected one under its true reason.
+  claim @counts.hellos
+    == old @counts.hellos + one_if(is_hello(packet, kind: 1) or is_hello(packet, kind: 3))
+  claim @counts.cookies_issued == old @counts.cookies_issued + one_if(is_hello(packet, kind: 1))
+  claim @counts.sessions_created
+    == old @counts.sessions_created
+      + one_if(@sessions.live.has(sender) and not (old self).has_session(sender, @issuer.bucket))
+  claim every reason: Rejection {
+    @counts.rejected(reason)
+      == (old @counts).rejected(reason)
+        + one_if(result is none and reason == @reason_to_reject(sender, packet))
+  }
+
+  // Nothing else is noted among the counts, such as who the sender was.
+  claim @counts == Counts {
+    ..(old @counts),
+    hellos: @counts.hellos,
+    cookies_issued: @counts.cookies_issued,
+    sessions_created: @counts.sessions_created,
+    rejections: @counts.rejections,
+  }
 
   @advance(now)
   reply = @reply_to(sender, packet) catch reason {

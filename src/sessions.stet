@@ -7,6 +7,10 @@ import ./rejections { Rejection }
 pub data SessionId { high: u64, low: u64 }
 
 fn SessionId.random() -> SessionId {
+  claim last Random.bytes(16) returned drawn
+    and drawn.be64(0) == result.high
+    and drawn.be64(8) == result.low
+
   bytes = Random.bytes(16)
   SessionId {
     high: bytes.be64(0) else panic("there are 16 bytes"),
@@ -83,6 +87,11 @@ pub fn Sessions.admit(edit self, verified: Verified, bucket: Bucket) -> SessionI
 
   claim succeeds == ((old @live).has(verified.sender) or (old self).has_room_for(verified.sender))
   claim if fails { identical(self, old self) }
+
+  // A new id has random bytes of its own, so it says nothing about a secret or another session.
+  claim if succeeds and not (old @live).has(verified.sender) {
+    last SessionId.random returned id and result == id
+  }
 
   if edit @live.get(verified.sender) is some(session) {
     session.last_seen = bucket
