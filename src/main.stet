@@ -12,6 +12,10 @@ import ./gateway { Interval, Config, Gateway }
 import ./serve { SharedGateway }
 import ./sessions { Limits, SessionCount }
 
+// The claims of `answer_next_datagram` cover all that's sent, and all that the gateway is asked.
+claim never uses network except [net.listen_udp, LocalPort, serve.answer_next_datagram]
+claim never uses SharedGateway.answer except [serve.answer_next_datagram]
+
 // A UDP gateway that keeps nothing for a sensor until it has echoed a cookie.
 data Options is cli.Cli {
   listen: net.Address,                     // where sensors send their hellos

@@ -22,8 +22,61 @@ pub shared port SharedGateway = Gateway {
 }
 
 fn sender_of(peer: net.Peer) -> Sender {
+  claim peer.endpoint() is some(source)
+    and result.address == source.address
+    and result.port == source.port
+    and result.zone == peer.zone
+
   endpoint = peer.endpoint() else panic("only a Unix socket's senders have no address")
   Sender { address: endpoint.address, port: endpoint.port, zone: peer.zone }
+}
+
+// Waits a while for a datagram, and answers it. Returns false if it's canceled, or if the socket
+// fails. `packet` is only a buffer.
+fn answer_next_datagram(socket: net.Socket, edit packet: List<u8>) -> Bool {
+  // The gateway gets the datagram as it came, with its own sender and a time from after the wait.
+  claim before Udp.receive(_, buffer) { buffer.is_empty() }
+  claim before SharedGateway.answer(sender, bytes, now) {
+    last Udp.receive(_, datagram) returned :ok(_, peer)
+      and sender == sender_of(peer)
+      and bytes == datagram
+      and last Clock.monotonic returned now
+      and after Udp.receive(_) returned _ { Clock.monotonic called }
+  }
+
+  // Its answer goes back to that sender, unchanged.
+  claim before Udp.reply(_, to, bytes) {
+    last Udp.receive returned :ok(_, peer)
+      and to == peer
+      and last SharedGateway.answer returned some(reply)
+      and bytes == reply
+  }
+
+  // Each happens once at most, and neither is skipped.
+  claim SharedGateway.answer.calls.size <= 1 and Udp.reply.calls.size <= 1
+  claim Udp.receive.calls.size == 1
+  claim never uses network except [Udp.receive, Udp.reply]
+  claim after Udp.receive(_) returned :ok(_, _) { SharedGateway.answer called }
+  claim after SharedGateway.answer(_) returned some(_) { Udp.reply called }
+
+  // No datagram stops the server, and nor does a reply that can't be sent.
+  claim if Udp.receive returned :ok(_, _) { result }
+
+  packet.clear()
+  received =
+    tasks.limit_waits(max_receive_wait, () => Udp.receive(socket, edit packet, max_datagram_size))
+  peer = match received {
+    :ok(_, peer) => peer
+    :refused | :timed_out => return true
+    :closed | :canceled | :malformed => return false
+  }
+
+  reply = SharedGateway.answer(sender_of(peer), packet, Clock.monotonic()) else return true
+
+  // There's no second try, since a sensor that gets no reply sends its hello again.
+  outcome = tasks.limit_waits(max_reply_wait, () => Udp.reply(socket, peer, reply))
+  if outcome is not :sent { SharedGateway.count_unsent_reply() }
+  true
 }
 
 // Answers each datagram before it reads the next, so a flood can only queue up in the socket's own
@@ -31,22 +84,7 @@ fn sender_of(peer: net.Peer) -> Sender {
 fn answer_datagrams(socket: net.Socket) {
   var packet = List<u8>()
   packet.reserve(max_datagram_size + 1)
-  loop {
-    packet.clear()
-    received =
-      tasks.limit_waits(max_receive_wait, () => Udp.receive(socket, edit packet, max_datagram_size))
-    peer = match received {
-      :ok(_, peer) => peer
-      :refused | :timed_out => continue
-      :closed | :canceled | :malformed => return
-    }
-
-    reply = SharedGateway.answer(sender_of(peer), packet, Clock.monotonic()) else continue
-
-    // There's no second try, since a sensor that gets no reply sends its hello again.
-    outcome = tasks.limit_waits(max_reply_wait, () => Udp.reply(socket, peer, reply))
-    if outcome is not :sent { SharedGateway.count_unsent_reply() }
-  }
+  while answer_next_datagram(socket, edit packet) {}
 }
 
 // Keeps the schedule while no datagrams arrive. `answer` doesn't rely on this being on time.
