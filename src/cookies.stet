@@ -58,14 +58,21 @@ pub fn Issuer.advance(edit self, bucket: Bucket) {
     every sender: Sender { @accepts(sender, (old self).issue(sender)) }
   }
 
+  // The log learns in which bucket a secret was replaced, and nothing more.
+  claim before log_rotation(logged) { logged == bucket }
+  claim log_rotation.calls.size == Secret.random.calls.size and log_rotation.calls.size <= 1
+  claim never uses Log except [log_rotation]
+
   is_rotation_due = bucket / @buckets_per_secret > @bucket / @buckets_per_secret
   @bucket = bucket
   @previous_secret = @secret
   if is_rotation_due {
     @secret = Secret.random()
-    logging.info("secret rotated", [("bucket", "{bucket}")])
+    log_rotation(bucket)
   }
 }
+
+fn log_rotation(bucket: Bucket) { logging.info("secret rotated", [("bucket", "{bucket}")]) }
 
 fn tagged_message(sender: Sender, bucket: Bucket) -> List<u8> {
   var message = List<u8>()

@@ -201,6 +201,9 @@ pub fn Gateway.answer(edit self, sender: Sender, packet: [u8], now: MonotonicTim
       }
   }
 
+  // A packet adds no line to the log, unless it's the first to find that a new bucket has begun.
+  claim never uses Log except [Issuer.advance]
+
   // Each packet is counted once, and a rejected one under its true reason.
   claim @counts.hellos
     == old @counts.hellos + one_if(is_hello(packet, kind: 1) or is_hello(packet, kind: 3))
@@ -236,6 +239,16 @@ pub fn Gateway.count_unsent_reply(edit self) { @counts.replies_unsent += 1 }
 
 // Logs the counts as they stand at `now`.
 pub fn Gateway.report(edit self, now: MonotonicTime) {
+  claim @issuer.bucket == max(old @issuer.bucket, @bucket_at(now))
+  claim @counts == old @counts and @reported == @counts
+
+  // The log gets the true counts, and nothing else that the gateway knows.
+  claim never uses Log except [Counts.report, Issuer.advance]
+  claim Counts.report.calls.size == 1
+  claim every Counts.report(totals, earlier, live) returned _ {
+    totals == @counts and earlier == old @reported and live == @sessions.live.size
+  }
+
   @advance(now)
   @counts.report(earlier: @reported, live_sessions: @sessions.live.size)
   @reported = @counts

@@ -16,6 +16,9 @@ import ./sessions { Limits, SessionCount }
 claim never uses network except [net.listen_udp, LocalPort, serve.answer_next_datagram]
 claim never uses SharedGateway.answer except [serve.answer_next_datagram]
 
+// While it serves, only the reports and the changes of secret write to the log.
+claim never uses Log except [Gateway.report, cookies.Issuer.advance, cli.report, io.report]
+
 // A UDP gateway that keeps nothing for a sensor until it has echoed a cookie.
 data Options is cli.Cli {
   listen: net.Address,                     // where sensors send their hellos

@@ -14,7 +14,7 @@ pub spec fn Secret.is_keyed_by(self, key: [u8]) -> Bool {
     and every message: List<u8> { @tag(message) == siphash.siphash_spec(key, message, 2, 4) }
 }
 
-pub fn Secret.random() -> Secret {
+pub fn Secret.random() -> Secret uses Random.bytes {
   // All 128 bits of the key come from the system.
   claim last Random.bytes(16) returned drawn and result.is_keyed_by(drawn)
 
@@ -23,4 +23,4 @@ pub fn Secret.random() -> Secret {
   Secret { key: Hidden(key) }
 }
 
-pub fn Secret.tag(self, message: [u8]) -> u64 { siphash.siphash(reveal @key, message) }
+pub fn Secret.tag(self, message: [u8]) -> u64 uses nothing { siphash.siphash(reveal @key, message) }

@@ -59,6 +59,9 @@ fn answer_next_datagram(socket: net.Socket, edit packet: List<u8>) -> Bool {
   claim after Udp.receive(_) returned :ok(_, _) { SharedGateway.answer called }
   claim after SharedGateway.answer(_) returned some(_) { Udp.reply called }
 
+  // A flood can't fill the log.
+  claim never uses Log except [SharedGateway.answer]
+
   // No datagram stops the server, and nor does a reply that can't be sent.
   claim if Udp.receive returned :ok(_, _) { result }
 
@@ -102,6 +105,8 @@ fn report_every(interval: Duration) {
 
 // Returns true if it was canceled, and false if the socket failed.
 pub fn run(socket: net.Socket, report_interval: Duration) -> Bool {
+  claim never uses Stdout
+
   tasks.cancel_when(
     () => answer_datagrams(socket),
     () => {
