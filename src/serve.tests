@@ -1,4 +1,5 @@
 // These tests serve on a simulated network, where they can see inside the gateway.
+import addr { Endpoint }
 import fake_net
 import sim
 import ./gateway { Config }
@@ -11,15 +12,22 @@ const config = Config {
   limits: Limits { idle_buckets: 100_000, max_sessions: 100, max_per_network: 100 },
 }
 
-// What the honest sensors have done, as they saw it. Each entry has a sensor's address and a
-// packet.
-type Diary { echoes: List<(Text, List<u8>)> = [], welcomes: Set<(Text, List<u8>)> = Set() }
+// What the honest sensors have done, as they saw it. Each is known by its address and port.
+type Diary {
+  overheard: List<List<u8>> = [],  // the second hellos that a thief could put together
+  echoers: Set<Endpoint> = Set(),  // those who have echoed a cookie in time
+  welcomes: Set<(Endpoint, List<u8>)> = Set(),
+}
 
-fn Diary.note_echo(edit self, address: Str, echo: [u8]) { @echoes.push((address, echo)) }
+fn Diary.note_cookie(edit self, cookie: [u8]) { @overheard.push(second_hello(cookie)) }
 
-fn Diary.note_welcome(edit self, address: Str, welcome: [u8]) { @welcomes.add((address, welcome)) }
+fn Diary.note_echo(edit self, sensor: Endpoint) { @echoers.add(sensor) }
 
-shared port Honest = Diary { note_echo, note_welcome }
+fn Diary.note_welcome(edit self, sensor: Endpoint, welcome: [u8]) {
+  @welcomes.add((sensor, welcome))
+}
+
+shared port Honest = Diary { note_cookie, note_echo, note_welcome }
 
 with fake_net,
   Udp = fake_net.FakeUdp {},
@@ -33,12 +41,14 @@ fn with_server(clients: fn()) {
   tasks.cancel_when(clients, () => { _ = run(socket, report_interval: 1m) })
 }
 
-data Client { address: Text, socket: net.Socket }
+data Client { endpoint: Endpoint, socket: net.Socket }
 
 fn Client.new(address: Str) -> Client {
   fake_net.at(address)
   :ok(socket) = Udp.connect("127.0.0.1", 9000) else panic("the client has no socket")
-  Client { address, socket }
+  port = LocalPort.of_socket(socket) else panic("the client has no port")
+  endpoint = Endpoint { address: addr.parse(address) else panic("a bad address"), port: u16(port) }
+  Client { endpoint, socket }
 }
 
 fn Client.send(self, packet: [u8]) { _ = Udp.write(@socket, packet) }
@@ -55,9 +65,10 @@ fn Client.shake_hands(self) {
   @send(first_hello())
   for _ in 0..4 {
     reply = @receive()
-    if is_welcome(reply) { Honest.note_welcome(@address, reply) }
+    if is_welcome(reply) { Honest.note_welcome(@endpoint, reply) }
     if is_cookie(reply) {
-      Honest.note_echo(@address, second_hello(reply))
+      Honest.note_cookie(reply)
+      Honest.note_echo(@endpoint)
       for _ in 0..2 { @send(second_hello(reply)) }
     }
   }
@@ -74,33 +85,35 @@ fn Client.flood(self) {
 fn Client.replay_overheard_cookies(self) {
   for _ in 0..4 {
     _ = tasks.sleep(100ms)
-    for (_, echo) in copy Honest.echoes { @send(echo) }
+    for echo in copy Honest.overheard { @send(echo) }
   }
 }
 
 fn Client.echo_too_late(self) {
   @send(first_hello())
   reply = @receive()
+  if is_cookie(reply) { Honest.note_cookie(reply) }
   _ = tasks.sleep(2s)
   if is_cookie(reply) { @send(second_hello(reply)) }
 }
 
-fn session_addresses() -> List<Text> {
-  SharedGateway.sessions.live.keys().map(sender => "{sender.address}").sorted()
+fn session_owners() -> Set<Endpoint> {
+  senders = SharedGateway.sessions.live.keys()
+  Set.of(senders.map(sender => Endpoint { address: sender.address, port: sender.port }))
 }
 
-// One thief shares an honest sensor's address, so it would show as a second session there.
 fn only_echoers_have_sessions() -> Bool {
-  addresses = session_addresses()
-  Set.of(addresses).size == addresses.size
-    and addresses.all(address => Honest.echoes.any(((echoer, _)) => echoer == address))
+  owners = session_owners()
+  owners.size == SharedGateway.sessions.live.size and Honest.echoers.has_all(owners)
 }
 
 test "at every step, only the senders who echoed valid cookies have sessions" {
   honest = [Client("192.0.2.1"), Client("192.0.2.2")]
-  thieves = [Client("192.0.2.1"), Client("198.51.100.1")]
   forger = Client("198.51.100.2")
   latecomer = Client("198.51.100.3")
+
+  // One shares its address with a sensor that gets a session, and the other with one that doesn't.
+  thieves = [Client("192.0.2.1"), Client("198.51.100.3")]
 
   sim.always(only_echoers_have_sessions, () => with_server(() => {
     _ = tasks.sleep(1900ms)  // The secret changes during the handshakes.
@@ -122,8 +135,9 @@ test "at every step, only the senders who echoed valid cookies have sessions" {
     // Once the network is well, each honest sensor gets in, and has only ever seen one id.
     fake_net.Network.set_faults(fake_net.no_faults)
     for _ in 0..3 { _ = tasks.map_index(2, i => honest[i].shake_hands()) }
-    expect session_addresses() == ["192.0.2.1", "192.0.2.2"]
-    expect Honest.welcomes.map(((address, _)) => copy address).sorted() == session_addresses()
+    expect session_owners() == Set.of([honest[0].endpoint, honest[1].endpoint])
+    expect Honest.welcomes.size == 2
+    expect Set.of(Honest.welcomes.map(((sensor, _)) => sensor)) == session_owners()
   }))
 }
 
@@ -134,7 +148,7 @@ test "a reply that can't be sent is counted, and the server carries on" {
     client.send(first_hello())
     expect client.receive().is_empty() and SharedGateway.counts.replies_unsent == 1
     client.shake_hands()
-    expect session_addresses() == ["192.0.2.1"]
+    expect session_owners() == Set.of([client.endpoint])
   })
 }
 
@@ -149,6 +163,6 @@ test "a reply that's stuck doesn't hold up the next sensor" {
   with_server(() => simulate(replay: "lost_request(Udp.reply, 1)", () => {
     stuck.send(first_hello())
     next.shake_hands()
-    expect session_addresses() == ["192.0.2.2"]
+    expect session_owners() == Set.of([next.endpoint])
   }))
 }
