@@ -34,10 +34,10 @@ with fake_net,
   Honest = Diary {},
   SharedGateway = Gateway.new(config, Clock.monotonic())
 
-fn listen() -> net.Socket { net.listen_udp("127.0.0.1", 9000) }
+fn listen(host: net.Host = "127.0.0.1") -> net.Socket { net.listen_udp(host, 9000) }
 
-fn with_server(clients: fn()) {
-  socket = listen()
+fn with_server(host: net.Host = "127.0.0.1", clients: fn()) {
+  socket = listen(host)
   tasks.cancel_when(clients, () => { _ = run(socket, report_interval: 1m) })
 }
 
@@ -139,6 +139,31 @@ test "at every step, only the senders who echoed valid cookies have sessions" {
     expect Honest.welcomes.size == 2
     expect Set.of(Honest.welcomes.map(((sensor, _)) => sensor)) == session_owners()
   }))
+}
+
+const one_per_network = Config { ..config, limits: Limits { ..config.limits, max_per_network: 1 } }
+
+test "on an IPv6 socket, each IPv4 address and each /64 has a quota of its own"
+    with SharedGateway = Gateway.new(one_per_network, Clock.monotonic()) {
+  addresses = [
+    ("192.0.2.1", true),
+    ("192.0.2.1", false),
+    ("192.0.2.2", true),
+    ("::1", true),  // It has the same first 64 bits as an IPv4-mapped address.
+    ("2001:db8::1", true),
+    ("2001:db8::2", false),
+    ("2001:db8:0:1::1", true),
+    ("2001:db9::1", true),
+  ]
+
+  with_server("::", () => {
+    for (address, gets_in) in addresses {
+      client = Client(address)
+      client.shake_hands()
+      expect session_owners().has(client.endpoint) == gets_in
+      expect Honest.welcomes.any(((sensor, _)) => sensor == client.endpoint) == gets_in
+    }
+  })
 }
 
 test "a reply that can't be sent is counted, and the server carries on" {
