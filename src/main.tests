@@ -107,6 +107,34 @@ test "an idle server rotates its secret on time, and a handshake can span a rota
   })
 }
 
+test "by default, the secret changes every ten minutes" {
+  with_server(() => {
+    since = checkpoint()
+    wait(10m - 1s)
+    expect not since.was_logged("secret rotated")
+    wait(2s)
+    expect since.was_logged(`"msg":"secret rotated","bucket":"20"`)
+    wait(50m)
+    expect since.log_lines().count(line => line.contains("secret rotated")) == 6
+  })
+}
+
+test "by default, the counts come every ten seconds, and a session lasts ten idle minutes" {
+  with_server(() => {
+    since = checkpoint()
+    ann_welcome = shake_hands("ann")
+    bo_welcome = shake_hands("bo")
+
+    // They have the rest of their own bucket too.
+    wait(10m + 28s)
+    expect since.log_lines().count(line => line.contains(`"msg":"counts"`)) == 62
+    expect is_welcome(ann_welcome) and shake_hands("ann") == ann_welcome
+    wait(2s)
+    new_welcome = shake_hands("bo")
+    expect is_welcome(new_welcome) and new_welcome != bo_welcome
+  })
+}
+
 test "each handshake keeps a session alive, and an idle one ends" {
   with_server(["--bucket", "10s", "--idle-buckets", "3"], () => {
     ann_welcome = shake_hands("ann")
@@ -251,6 +279,13 @@ test "a setting that would break a rule is refused" {
   )
   scenarios.run(main, autostart: false, () => {
     expect scenarios.start_command("--listen 127.0.0.1:8090 {flag}").wait_for_exit(1s) == 2
+  })
+}
+
+test "a port that's taken ends the server with 1" {
+  with_server(() => {
+    expect scenarios.start_command("--listen 127.0.0.1:8090").wait_for_exit(1s) == 1
+    expect is_welcome(shake_hands("ann"))
   })
 }
 

@@ -1,15 +1,18 @@
 #!/usr/bin/env python3
-"""Checks who shares a quota on real IPv6 sockets, since a simulated one could differ.
+"""Checks the default quota, and who shares a quota on real IPv6 sockets.
 
 A socket at ::ffff:127.0.0.1 gets IPv4 senders in the mapped form that one at :: does, but only
 from this machine.
 """
 import contextlib
+import errno
 import json
 import os
 import socket
 import subprocess
+import sys
 
+MAX_PER_NETWORK = 10_000  # the server's default
 PORT = int(os.environ["PORT"])
 FIRST_HELLO = b"SG\x01\x01" + bytes(16)
 
@@ -31,49 +34,75 @@ def gateway(host, *flags):
         server.kill()
 
 
-def sensor(address):
+def sensor(address, port=0):
     is_ipv6 = ":" in address
     sock = socket.socket(socket.AF_INET6 if is_ipv6 else socket.AF_INET, socket.SOCK_DGRAM)
-    sock.bind((address, 0))
+    sock.bind((address, port))
     sock.connect(("::1" if is_ipv6 else "127.0.0.1", PORT))
     sock.settimeout(10)
     return sock
 
 
-def gets_in(sock):
+def sensors_on_each_port(address):
+    for port in range(1024, 65_536):
+        try:
+            sock = sensor(address, port)
+        except OSError as error:
+            if error.errno != errno.EADDRINUSE:
+                raise
+        else:
+            with sock:
+                yield sock
+
+
+def shake_hands(sock, gets_in):
     sock.send(FIRST_HELLO)
     sock.send(b"SG\x01\x03" + sock.recv(100)[4:])
+    if gets_in:
+        assert sock.recv(100).startswith(b"SG\x01\x04")
+    else:
+        # Replies come in order, so if this one's cookie is next, there was no welcome.
+        sock.send(FIRST_HELLO)
+        assert sock.recv(100).startswith(b"SG\x01\x02")
 
-    # Replies come in order, so if this one's cookie is next, the second hello was turned away.
-    sock.send(FIRST_HELLO)
-    if sock.recv(100).startswith(b"SG\x01\x02"):
-        return False
-    sock.recv(100)
-    return True
+
+def one_address_gets_the_default_quota():
+    with gateway("127.0.0.1") as counts:
+        for number, sock in zip(range(MAX_PER_NETWORK + 1), sensors_on_each_port("127.0.0.2")):
+            shake_hands(sock, gets_in=number < MAX_PER_NETWORK)
+    assert counts["live_sessions"] == MAX_PER_NETWORK and counts["rejected_network_full"] == 1
 
 
 def ipv4_senders_have_a_quota_each():
-    sensors = [sensor(address) for address in ["127.0.0.2", "127.0.0.2", "127.0.0.3", "127.1.0.2"]]
+    sensors = [sensor(address) for address in ["127.0.0.2", "127.0.0.2", "127.0.0.3", "127.99.0.2"]]
     with gateway("[::ffff:127.0.0.1]", "--max-per-network", "1") as counts:
-        assert [gets_in(sock) for sock in sensors] == [True, False, True, True]
+        for sock, gets_in in zip(sensors, [True, False, True, True]):
+            shake_hands(sock, gets_in)
     assert (counts["live_sessions"], counts["rejected_network_full"]) == (3, 1), counts
 
 
 def an_ipv6_sender_has_one_quota_for_all_its_ports():
     sensors = [sensor("::1") for _ in range(3)]
     with gateway("[::1]", "--max-per-network", "2") as counts:
-        assert [gets_in(sock) for sock in sensors] == [True, True, False]
+        for sock, gets_in in zip(sensors, [True, True, False]):
+            shake_hands(sock, gets_in)
     assert (counts["live_sessions"], counts["rejected_network_full"]) == (2, 1), counts
 
 
+def skip(reason):
+    with open(os.environ["SKIP_FILE"], "w") as file:
+        file.write(reason)
+
+
 def main():
+    if sys.platform != "linux":
+        return skip("it needs Linux's loopback addresses")
+    one_address_gets_the_default_quota()
+
     try:
-        for address in ["127.1.0.2", "::1"]:
-            sensor(address).close()
+        sensor("::1").close()
     except OSError:
-        with open(os.environ["SKIP_FILE"], "w") as skip:
-            skip.write("it needs IPv6, and Linux's loopback addresses")
-        return
+        return skip("the rest of it needs IPv6")
 
     ipv4_senders_have_a_quota_each()
     an_ipv6_sender_has_one_quota_for_all_its_ports()
