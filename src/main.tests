@@ -213,6 +213,30 @@ test "operators see the totals, and one warning for each reason since the last r
   })
 }
 
+test "operators see early cookies, full networks and unsent replies too" {
+  with_server(["--max-per-network", "1"], () => {
+    since = checkpoint()
+    _ = shake_hands("ann")
+    for _ in 0..2 { _ = shake_hands("bo") }
+    for _ in 0..3 {
+      _ = send("bo", concat(["SG", [1, 3], u64(1).be_bytes(), [u8(0); 8]]))
+    }
+
+    Udp.reply.answer_next(:refused)
+    expect send("ann", first_hello()).is_empty()
+
+    send_sigterm()
+    expect log_since(since) == [
+      `"warn","msg":"rejected","reason":"future_bucket","packets":3}`,
+      `"warn","msg":"rejected","reason":"network_full","packets":2}`,
+      `"info","msg":"counts","hellos":10,"cookies_issued":4,"sessions_created":1,`
+        + `"live_sessions":1,"replies_unsent":1,"rejected_malformed":0,"rejected_future_bucket":3,`
+        + `"rejected_expired_bucket":0,"rejected_wrong_tag":0,"rejected_server_full":0,`
+        + `"rejected_network_full":2}`,
+    ]
+  })
+}
+
 test "an idle session leaves the count of live ones" {
   with_server(["--idle-buckets", "1"], () => {
     _ = shake_hands("ann")
@@ -286,6 +310,13 @@ test "a port that's taken ends the server with 1" {
   with_server(() => {
     expect scenarios.start_command("--listen 127.0.0.1:8090").wait_for_exit(1s) == 1
     expect is_welcome(shake_hands("ann"))
+  })
+}
+
+test "a socket that fails ends the server with 1" {
+  scenarios.run(main, autostart: false, () => {
+    Udp.receive.answer_next(:closed)
+    expect scenarios.start_command("--listen 127.0.0.1:8090").wait_for_exit(1s) == 1
   })
 }
 

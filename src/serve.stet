@@ -62,8 +62,10 @@ fn answer_next_datagram(socket: net.Socket, edit packet: List<u8>) -> Bool {
   // A flood can't fill the log.
   claim never uses Log except [SharedGateway.answer]
 
-  // No datagram stops the server, and nor does a reply that can't be sent.
-  claim if Udp.receive returned :ok(_, _) { result }
+  // No datagram stops the server, and nor does silence, a refusal or a reply that can't be sent.
+  claim every Udp.receive(_) returned outcome {
+    result == (outcome is :ok(_, _) | :refused | :timed_out)
+  }
 
   packet.clear()
   received =
@@ -92,6 +94,9 @@ fn answer_datagrams(socket: net.Socket) {
 
 // Keeps the schedule while no datagrams arrive. `answer` doesn't rely on this being on time.
 fn advance_each_bucket() {
+  // The gateway is never moved ahead of the clock, which would end its cookies early.
+  claim before SharedGateway.advance(time) { last Clock.monotonic returned time }
+
   loop {
     now = Clock.monotonic()
     SharedGateway.advance(now)
@@ -105,6 +110,7 @@ fn report_every(interval: Duration) {
 
 // Returns true if it was canceled, and false if the socket failed.
 pub fn run(socket: net.Socket, report_interval: Duration) -> Bool {
+  claim before SharedGateway.report(time) { Clock.monotonic returned time }
   claim never uses Stdout
 
   tasks.cancel_when(
