@@ -1,6 +1,11 @@
 # Notes
 
 ## Open questions about the spec
+- **May the server listen on every interface?** On `0.0.0.0`, `[::]` or `:PORT`, Stet's runtime
+  remembers which local address "at least the latest 16,384 senders" wrote to, so that it can reply
+  from there (`stet doc Udp.reply`). That includes forgers, so it falls short of rule 1, though it's
+  no session. Its memory hasn't been measured. Such addresses are still accepted, and listening on
+  one exact address avoids it.
 - **What does a session carry?** SPEC.md stops at the handshake, and so does this server. There's no
   packet for a sensor's readings, and nothing uses a session's id yet.
 - **When does a session end?** SPEC.md counts live sessions, but never ends one. Here a session ends

@@ -62,26 +62,47 @@ The log is JSON lines on standard error:
 | `server_full`, `network_full` | The cookie is valid, but a new session would pass a limit |
 
 ## What's proved, and what's only tested
-Proved, of the code that turns a sender, a packet and the time into a reply:
-- A session is created or renewed only for the sender of a valid cookie. That's one of the current
-  or the previous bucket, whose tag was computed over that bucket and the sender's address and port.
-- A first hello always gets a valid cookie, which stays valid through the next bucket even if the
-  secret changes. It's welcomed unless there's no room for a new session.
-- A session keeps its id for as long as a cookie that was accepted for it is valid, so a replay gets
-  the same session.
-- The sessions never pass either limit, and no reply is larger than the packet that it answers.
+Proved, for every sender, packet and time:
+- **Cookies.** A valid cookie is one of the current or the previous bucket, whose tag was computed
+  over that bucket and the sender's address, port and network interface. The bucket is the number of
+  whole `--bucket` lengths since the start, and never goes back. A first hello always gets a valid
+  cookie, which stays valid through the next bucket even if the secret changes.
+- **Sessions.** A session is created or renewed only for the sender of a valid cookie, who is
+  welcomed unless there's no room for a new session. It keeps its id until it has been idle for
+  `--idle-buckets` whole buckets, and then ends, so a replay gets the same session. Any other packet
+  adds nothing to the gateway's state but counts.
+- **Limits.** The sessions never pass either limit. Two senders share a quota exactly if they have
+  the same IPv4 address or IPv6 /64, and a network with no sessions is forgotten.
+- **The secret.** Its key is 16 random bytes from the system. It's replaced as each multiple of
+  `--buckets-per-secret` is reached, and only then. A reply holds only its header and either a
+  bucket and a tag, or an id that's drawn separately. The code that writes the log's lines is given
+  only the counts and the bucket of a rotation.
+- **The socket.** Each datagram that's received is judged as it came, with its own sender and a time
+  that's read after it arrived. It gets at most one reply, which goes to that sender and is no
+  larger than the datagram. Nothing else is sent, and no datagram adds a line of its own to the log.
+- **The counts** of hellos, cookies, sessions and rejections by reason are exact.
 
-That nobody can forge a tag rests on SipHash and the system's random numbers, and isn't proved. The
-compiler lets only src/secrets.stet read the secret.
+Where the proofs stop:
+- That nobody can forge a tag, or work out the secret from tags, rests on SipHash and the system's
+  random numbers. Nothing is proved about how long a reply takes. The compiler lets only
+  src/secrets.stet read the secret.
+- They take the sender and the time as Stet's runtime reports them, and don't cover its memory. On a
+  socket that listens on every interface, it remembers recent senders (see NOTES.md).
+- They say that a reply is handed to the socket, and not that it arrives.
+
+Checked at run time: the options' ranges, as they're read, and that no count overflows.
 
 Only tested:
-- That the secret changes on schedule, and reaches no reply or log line.
-- Which bucket a time falls in, when an idle session ends, and which addresses share a quota.
-- The counts, and the reasons for rejections.
-- The loop around the socket and the clock. A simulation with thieves, forgers and a faulty network
-  checks at every step that only the senders who echoed valid cookies have sessions.
-- Memory. test/flood.py checks that 100,000 forgers don't make the built server grow, and then opens
-  a million sessions.
+- That each option reaches its rule, the defaults and the exit codes.
+- The text of the log's lines, and that it's the same whatever the secrets are. The count of unsent
+  replies.
+- That the timers wake on time, so that an idle server rotates its secret and reports.
+- That on an IPv6 socket, an IPv4 sender is seen as IPv4, and so has a quota of its own.
+  test/quotas.py checks that on real sockets. No test sends from a link-local address.
+- The tasks working together. A simulation with thieves, forgers and a faulty network checks at
+  every step that only the addresses and ports which echoed valid cookies have sessions.
+- Memory. test/flood.py checks that 100,000 forgers don't make the built server grow when it listens
+  on one address, and then opens a million sessions.
 
 ## The code
 Start at src/gateway.stet, which says what each datagram does. It uses wire.stet for the packets,
