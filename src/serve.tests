@@ -2,6 +2,7 @@
 import addr { Endpoint }
 import fake_net
 import sim
+import sockets { Datagrams }
 import ./gateway { Config }
 import ./sensor { first_hello, is_cookie, is_welcome, second_hello }
 import ./sessions { Limits }
@@ -175,6 +176,35 @@ test "a reply that can't be sent is counted, and the server carries on" {
     client.shake_hands()
     expect session_owners() == Set.of([client.endpoint])
   })
+}
+
+// Returns a socket at which `packet` is waiting, from a sender whose address and port are all
+// zeros. The simulated network has no port 0, but the runtime reports a Unix socket's senders the
+// same way.
+fn socket_with_datagram_from_zeros(packet: [u8]) -> net.Socket {
+  name = net.socket_at("@gateway")
+  :ok(socket) = Datagrams.open(:local) else panic("the server has no socket")
+  :ok(forger) = Datagrams.open(:local) else panic("the forger has no socket")
+  expect Datagrams.bind(socket, name, 0) is :done
+  expect Datagrams.send_path(forger, name, packet) is :sent
+  socket
+}
+
+test "a datagram that's forged to come from [::]:0 is counted, and the server carries on"
+    with Datagrams = fake_net.FakeDatagrams {} {
+  client = Client("192.0.2.1")
+  with_server(() => client.shake_hands())
+  earlier = copy SharedGateway.counts
+
+  var buffer = List<u8>()
+  for packet in [concat(["junk"]), first_hello(), Honest.overheard[0]] {
+    expect answer_next_datagram(socket_with_datagram_from_zeros(packet), edit buffer)
+  }
+
+  counts = SharedGateway.counts
+  expect counts.rejected(:malformed) == 1 and counts.rejected(:wrong_tag) == 1
+  expect counts.cookies_issued == earlier.cookies_issued + 1 and counts.replies_unsent == 1
+  expect session_owners() == Set.of([client.endpoint])
 }
 
 test "a socket that fails ends the server" {
