@@ -12,6 +12,9 @@ pub data Counts {
   rejections: Map<Rejection, Size> = Map(),
 }
 
+// This panics at 2^56, which takes over 200 years at ten million packets a second.
+pub fn add_one(edit count: Size) { count += 1 }
+
 pub fn Counts.rejected(self, reason: Rejection) -> Size { @rejections.get(reason) else 0 }
 
 // Logs a warning for each reason that has come up since `earlier`, and then all of the totals.

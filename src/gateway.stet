@@ -1,6 +1,6 @@
 // All of the server's state, and what each datagram does to it. Nothing here waits.
 import ./cookies { Bucket, BucketCount, Cookie, Issuer, Sender }
-import ./counts { Counts }
+import ./counts { Counts, add_one }
 import ./rejections { Rejection }
 import ./sessions { Limits, Sessions }
 import ./wire
@@ -93,17 +93,17 @@ pub fn Gateway.advance(edit self, now: MonotonicTime) {
 
 fn Gateway.reply_to(edit self, sender: Sender, packet: [u8]) -> wire.Reply {
   hello = wire.decode_hello(packet) else fail Rejection.malformed
-  @counts.hellos += 1
+  add_one(edit @counts.hellos)
   match hello {
     :first => {
-      @counts.cookies_issued += 1
+      add_one(edit @counts.cookies_issued)
       :cookie(@issuer.issue(sender))
     }
     :second(cookie) => {
       verified = @issuer.verify(sender, cookie)
       is_new = not @sessions.live.has(sender)
       id = @sessions.admit(verified, @issuer.bucket)
-      if is_new { @counts.sessions_created += 1 }
+      if is_new { add_one(edit @counts.sessions_created) }
       :welcome(id)
     }
   }
@@ -228,14 +228,14 @@ pub fn Gateway.answer(edit self, sender: Sender, packet: [u8], now: MonotonicTim
 
   @advance(now)
   reply = @reply_to(sender, packet) catch reason {
-    @counts.rejections.get_or_insert(reason, 0) += 1
+    add_one(edit @counts.rejections.get_or_insert(reason, 0))
     return none
   }
 
   wire.encode_reply(reply)
 }
 
-pub fn Gateway.count_unsent_reply(edit self) { @counts.replies_unsent += 1 }
+pub fn Gateway.count_unsent_reply(edit self) { add_one(edit @counts.replies_unsent) }
 
 // Logs the counts as they stand at `now`.
 pub fn Gateway.report(edit self, now: MonotonicTime) {

@@ -1,7 +1,9 @@
 // Connects the gateway to a socket and the clock.
 import net
+import system
 import tasks
 import ./cookies { Sender }
+import ./counts
 import ./gateway { Gateway }
 
 // No datagram is larger. With a smaller limit, the runtime would drop the long ones unseen.
@@ -112,6 +114,10 @@ fn report_every(interval: Duration) {
 pub fn run(socket: net.Socket, report_interval: Duration) -> Bool {
   claim before SharedGateway.report(time) { Clock.monotonic returned time }
   claim never uses Stdout
+
+  // Nothing that arrives can crash the server. That leaves out a count that passes 2^56, and the
+  // library code that turns a log line into JSON, which gets nothing of a sender's.
+  claim never panics except [counts.add_one, system.begin_json_record, "deep recursion"]
 
   tasks.cancel_when(
     () => answer_datagrams(socket),
