@@ -1,4 +1,5 @@
 // Connects the gateway to a socket and the clock.
+import addr { Endpoint }
 import net
 import system
 import tasks
@@ -23,13 +24,15 @@ pub shared port SharedGateway = Gateway {
   report,
 }
 
+// The runtime gives no endpoint for a sender that's all zeros, which anyone can forge as [::]:0.
 fn sender_of(peer: net.Peer) -> Sender {
-  claim peer.endpoint() is some(source)
-    and result.address == source.address
-    and result.port == source.port
-    and result.zone == peer.zone
+  claim result.zone == peer.zone
+  claim match peer.endpoint() {
+    some(source) => result.address == source.address and result.port == source.port
+    none => result.address == :v6(0, 0) and result.port == 0
+  }
 
-  endpoint = peer.endpoint() else panic("only a Unix socket's senders have no address")
+  endpoint = peer.endpoint() else Endpoint { address: :v6(0, 0), port: 0 }
   Sender { address: endpoint.address, port: endpoint.port, zone: peer.zone }
 }
 
