@@ -58,6 +58,13 @@ pub type Gateway {
 pub fn Gateway.new(config: Config, now: MonotonicTime) -> Gateway {
   claim result.config == config and result.started == now and result.issuer.bucket == 0
   claim result.sessions.live.is_empty()
+  claim result.counts == Counts {
+    hellos: 0,
+    cookies_issued: 0,
+    sessions_created: 0,
+    replies_unsent: 0,
+    rejections: Map(),
+  }
 
   Gateway {
     config,
@@ -235,7 +242,11 @@ pub fn Gateway.answer(edit self, sender: Sender, packet: [u8], now: MonotonicTim
   wire.encode_reply(reply)
 }
 
-pub fn Gateway.count_unsent_reply(edit self) { add_one(edit @counts.replies_unsent) }
+pub fn Gateway.count_unsent_reply(edit self) {
+  claim @counts == Counts { ..(old @counts), replies_unsent: old @counts.replies_unsent + 1 }
+
+  add_one(edit @counts.replies_unsent)
+}
 
 // Logs the counts as they stand at `now`.
 pub fn Gateway.report(edit self, now: MonotonicTime) {

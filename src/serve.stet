@@ -92,6 +92,8 @@ fn answer_next_datagram(socket: net.Socket, edit packet: List<u8>) -> Bool {
 // Answers each datagram before it reads the next, so a flood can only queue up in the socket's own
 // buffer, whose size is fixed. Returns when it's canceled, or if the socket fails.
 fn answer_datagrams(socket: net.Socket) {
+  claim last answer_next_datagram returned false
+
   var packet = List<u8>()
   packet.reserve(max_datagram_size + 1)
   while answer_next_datagram(socket, edit packet) {}
