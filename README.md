@@ -80,6 +80,8 @@ Proved, for every sender, packet and time:
 - **The socket.** Each datagram that's received is judged as it came, with its own sender and a time
   that's read after it arrived. It gets at most one reply, which goes to that sender and is no
   larger than the datagram. Nothing else is sent, and no datagram adds a line of its own to the log.
+- **Staying up.** No datagram can crash or stop the server, whatever it holds and whoever it claims
+  to be from.
 - **The counts** of hellos, cookies, sessions and rejections by reason are exact.
 
 Where the proofs stop:
@@ -88,6 +90,7 @@ Where the proofs stop:
   src/secrets.stet read the secret.
 - They take the sender and the time as Stet's runtime reports them, and don't cover its memory. On a
   socket that listens on every interface, it remembers recent senders (see NOTES.md).
+- That nothing crashes leaves out running out of memory, and Stet's code for writing a log line.
 - They say that a reply is handed to the socket, and not that it arrives.
 
 Checked at run time: the options' ranges, as they're read, and that no count overflows.
@@ -98,7 +101,9 @@ Only tested:
   replies.
 - That the timers wake on time, so that an idle server rotates its secret and reports.
 - That on an IPv6 socket, an IPv4 sender is seen as IPv4, and so has a quota of its own.
-  test/quotas.py checks that on real sockets. No test sends from a link-local address.
+  test/quotas.py checks that on real sockets.
+- That the real runtime copes with senders such as `[::]:0`. test/odd_senders.py forges them, and is
+  skipped if it may not open a raw socket. No test finishes a handshake from a link-local address.
 - The tasks working together. A simulation with thieves, forgers and a faulty network checks at
   every step that only the addresses and ports which echoed valid cookies have sessions.
 - Memory. test/flood.py checks that 100,000 forgers don't make the built server grow when it listens
