@@ -48,6 +48,7 @@ keep its session, it repeats the handshake from the same address and port, and g
 
 ## What operators see
 The log is JSON lines on standard error:
+- `listening`, at the start, has the `address`, with the port that was picked if you gave 0.
 - `counts`, at each report and at shutdown, has `live_sessions` and these totals since the start:
   `hellos` (first and second), `cookies_issued`, `sessions_created`, `replies_unsent`, and
   `rejected_REASON` for each reason.

@@ -17,7 +17,13 @@ claim never uses network except [net.listen_udp, LocalPort, serve.answer_next_da
 claim never uses SharedGateway.answer except [serve.answer_next_datagram]
 
 // While it serves, only the reports and the changes of secret write to the log.
-claim never uses Log except [Gateway.report, cookies.Issuer.advance, cli.report, io.report]
+claim never uses Log except [
+  Gateway.report,
+  cookies.Issuer.advance,
+  log_address,
+  cli.report,
+  io.report,
+]
 
 // A UDP gateway that keeps nothing for a sensor until it has echoed a cookie.
 data Options is cli.Cli {
@@ -42,6 +48,8 @@ fn Options.config(self) -> Config {
   }
 }
 
+fn log_address(address: LogLine) { logging.info("listening", [("address", address)]) }
+
 // The exit code is 2 for a bad option, and 1 for any other failure.
 fn main() -> u8 {
   options = cli.read<Options>("gateway") catch e { return cli.report(e) }
@@ -53,7 +61,7 @@ fn main() -> u8 {
   port = LocalPort.of_socket(socket) else return io.report(1, "gateway: the socket has no port")
   with Log = logging.JsonLogger.new() {
     with SharedGateway = Gateway.new(options.config(), Clock.monotonic()) {
-      Console.line("listening on {options.listen.line_with_port(port)}")
+      log_address(options.listen.line_with_port(port))
       was_told_to_stop = tasks.cancel_when(
         () => serve.run(socket, options.report_every),
         () => { _ = Signal.wait_for_term() },

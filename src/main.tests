@@ -320,13 +320,15 @@ test "a socket that fails ends the server with 1" {
   })
 }
 
-test "with port 0, the ready line has the port that was picked" {
+test "with port 0, the log has the port that was picked" {
   scenarios.run(main, autostart: false, () => {
     since = checkpoint()
     _server = scenarios.start_command("--listen 127.0.0.1:0")
     wait(1s)
-    port =
-      since.output().trim().trim_prefix("listening on 127.0.0.1:").to_int() else panic("no port")
+    [line] = log_since(since) else panic("not one line")
+    rest = line.strip_prefix(`"info","msg":"listening","address":"127.0.0.1:`) else panic("{line}")
+    port = rest.trim_suffix(`"}`).to_int() else panic("no port")
+    expect since.output().is_empty()
     udp_connect_to("ann", net.Port.of(port) else panic("not a port"))
     expect is_welcome(shake_hands("ann"))
   })

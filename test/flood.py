@@ -95,19 +95,18 @@ def main():
             skip.write("it needs Linux's loopback addresses and /proc")
         return
 
-    with open("log", "w") as log:
-        command = [os.environ["PROGRAM"], "--listen", "%s:%d" % SERVER]
-        server = subprocess.Popen(command, stdout=subprocess.PIPE, stderr=log)
+    command = [os.environ["PROGRAM"], "--listen", "%s:%d" % SERVER]
+    server = subprocess.Popen(command, stdout=subprocess.PIPE, stderr=subprocess.PIPE)
     try:
-        assert server.stdout.readline().startswith(b"listening on")
+        assert json.loads(server.stderr.readline())["msg"] == "listening"
         attack(server)
         server.terminate()
-        assert server.wait(10) == 0
+        output, log = server.communicate(timeout=10)
+        assert server.returncode == 0 and output == b""
     finally:
         server.kill()
 
-    with open("log") as log:
-        lines = [json.loads(line) for line in log]
+    lines = [json.loads(line) for line in log.splitlines()]
     assert len(lines) < 200, "a flood mustn't fill the log"
     counts = [line for line in lines if line["msg"] == "counts"][-1]
     expected = {

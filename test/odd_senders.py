@@ -67,7 +67,7 @@ def main():
     command = [os.environ["PROGRAM"], "--listen", f"[::1]:{PORT}"]
     server = subprocess.Popen(command, stdout=subprocess.PIPE, stderr=subprocess.PIPE)
     try:
-        assert server.stdout.readline().startswith(b"listening on")
+        assert json.loads(server.stderr.readline())["msg"] == "listening"
         attack(raw, sensor)
         server.terminate()
         _, log = server.communicate(timeout=10)

@@ -23,7 +23,7 @@ def gateway(host, *flags):
     command = [os.environ["PROGRAM"], "--listen", f"{host}:{PORT}", *flags]
     server = subprocess.Popen(command, stdout=subprocess.PIPE, stderr=subprocess.PIPE)
     try:
-        assert server.stdout.readline().startswith(b"listening on")
+        assert json.loads(server.stderr.readline())["msg"] == "listening"
         counts = {}
         yield counts
         server.terminate()
