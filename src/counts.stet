@@ -9,6 +9,11 @@ pub data Counts {
   cookies_issued: Size = 0,
   sessions_created: Size = 0,
   replies_unsent: Size = 0,
+  check_ins: Size = 0,
+  readings_delivered: Size = 0,
+  readings_repeated: Size = 0,
+  readings_early: Size = 0,
+  readings_deferred: Size = 0,
   rejections: Map<Rejection, Size> = Map(),
 }
 
@@ -25,6 +30,11 @@ pub fn Counts.report(self, earlier: Counts, live_sessions: Int) {
     ("sessions_created", @sessions_created),
     ("live_sessions", live_sessions),
     ("replies_unsent", @replies_unsent),
+    ("check_ins", @check_ins),
+    ("readings_delivered", @readings_delivered),
+    ("readings_repeated", @readings_repeated),
+    ("readings_early", @readings_early),
+    ("readings_deferred", @readings_deferred),
   ]
 
   for reason in Rejection.all {

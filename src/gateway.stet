@@ -46,7 +46,7 @@ pub type Gateway {
   }
 
   // Only a packet creates or renews a session, and `answer` says which packets do.
-  claim every method except [answer, reply_to] {
+  claim every method except [answer, reply_to, take_reading] {
     every owner, session in @sessions.live { (old @sessions.live).get(owner) == session }
   }
 
@@ -99,21 +99,38 @@ pub fn Gateway.advance(edit self, now: MonotonicTime) {
 }
 
 fn Gateway.reply_to(edit self, sender: Sender, packet: [u8]) -> wire.Reply {
-  hello = wire.decode_hello(packet) else fail Rejection.malformed
-  add_one(edit @counts.hellos)
-  match hello {
-    :first => {
+  request = wire.decode_request(packet) else fail Rejection.malformed
+  match request {
+    :first_hello => {
+      add_one(edit @counts.hellos)
       add_one(edit @counts.cookies_issued)
       :cookie(@issuer.issue(sender))
     }
-    :second(cookie) => {
+    :second_hello(cookie) => {
+      add_one(edit @counts.hellos)
       verified = @issuer.verify(sender, cookie)
       is_new = not @sessions.live.has(sender)
       id = @sessions.admit(verified, @issuer.bucket)
       if is_new { add_one(edit @counts.sessions_created) }
       :welcome(id)
     }
+    :reading(reading) => @take_reading(sender, reading)
   }
+}
+
+fn Gateway.take_reading(edit self, sender: Sender, reading: wire.Reading) -> wire.Reply {
+  last_delivered = @sessions.renew(sender, reading.session, @issuer.bucket)
+  if reading.data.is_empty() {
+    add_one(edit @counts.check_ins)
+  } else if reading.number <= last_delivered {
+    add_one(edit @counts.readings_repeated)
+  } else if reading.number - last_delivered > 1 {
+    add_one(edit @counts.readings_early)
+  } else {
+    add_one(edit @counts.readings_deferred)  // There's no output yet.
+  }
+
+  :ack(reading.session, last_delivered)
 }
 
 // These read the bytes themselves, so that the claims below cover the decoder too.

@@ -30,7 +30,7 @@ data Options is cli.Cli {
   listen: net.Address,                     // where sensors send their hellos
   bucket: Interval = 30s,                  // the length of a time bucket
   buckets_per_secret: BucketCount = 20,    // how many buckets pass before the secret changes
-  idle_buckets: BucketCount = 20,          // how many buckets a session lasts with no handshake
+  idle_buckets: BucketCount = 20,          // how many buckets an idle session lasts
   max_sessions: SessionCount = 1_000_000,  // the most live sessions
   max_per_network: SessionCount = 10_000,  // the most for one IPv4 address or IPv6 /64
   report_every: Interval = 10s,            // how often the counts are logged

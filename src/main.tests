@@ -2,7 +2,7 @@
 import server/scenarios {
   checkpoint, kill, move_clock, start, send_sigterm, udp_connect_to, wait, write_bytes,
 }
-import ./sensor { bucket_of, first_hello, is_cookie, is_welcome, second_hello }
+import ./sensor { ack, bucket_of, first_hello, is_cookie, is_welcome, reading, second_hello }
 
 with scenarios
 
@@ -181,6 +181,8 @@ test "a cookie doesn't outlast a restart" {
   })
 }
 
+const no_readings = `"check_ins":0,"readings_delivered":0,"readings_repeated":0,"readings_early":0,"readings_deferred":0,`
+
 test "operators see the totals, and one warning for each reason since the last report" {
   with_server(["--report-every", "2m", "--max-sessions", "1"], () => {
     since = checkpoint()
@@ -196,9 +198,11 @@ test "operators see the totals, and one warning for each reason since the last r
 
     wait(1m)
     totals = `"info","msg":"counts","hellos":9,"cookies_issued":2,"sessions_created":1,`
-      + `"live_sessions":1,"replies_unsent":0,"rejected_malformed":5,"rejected_future_bucket":0,`
+      + `"live_sessions":1,"replies_unsent":0,`
+      + no_readings
+      + `"rejected_malformed":5,"rejected_future_bucket":0,`
       + `"rejected_expired_bucket":1,"rejected_wrong_tag":3,"rejected_server_full":1,`
-      + `"rejected_network_full":0}`
+      + `"rejected_network_full":0,"rejected_no_session":0,"rejected_wrong_id":0}`
     expect log_since(since) == [
       `"warn","msg":"rejected","reason":"malformed","packets":5}`,
       `"warn","msg":"rejected","reason":"expired_bucket","packets":1}`,
@@ -230,9 +234,11 @@ test "operators see early cookies, full networks and unsent replies too" {
       `"warn","msg":"rejected","reason":"future_bucket","packets":3}`,
       `"warn","msg":"rejected","reason":"network_full","packets":2}`,
       `"info","msg":"counts","hellos":10,"cookies_issued":4,"sessions_created":1,`
-        + `"live_sessions":1,"replies_unsent":1,"rejected_malformed":0,"rejected_future_bucket":3,`
+        + `"live_sessions":1,"replies_unsent":1,`
+        + no_readings
+        + `"rejected_malformed":0,"rejected_future_bucket":3,`
         + `"rejected_expired_bucket":0,"rejected_wrong_tag":0,"rejected_server_full":0,`
-        + `"rejected_network_full":2}`,
+        + `"rejected_network_full":2,"rejected_no_session":0,"rejected_wrong_id":0}`,
     ]
   })
 }
@@ -341,5 +347,46 @@ test "SIGTERM stops the server at once, with a last report" {
     send_sigterm()
     expect since.exit_codes() == [0] and checkpoint().at - since.at < 1000
     expect since.was_logged(`"live_sessions":1,`)
+  })
+}
+
+test "a check-in, a repeated reading and an early one each get an ack and a count" {
+  with_server(() => {
+    since = checkpoint()
+    ann = shake_hands("ann")
+    for number in [u64(0), 1, 9] { expect send("ann", reading(ann, number, "")) == ack(ann, 0) }
+    expect send("ann", reading(ann, 0, "x")) == ack(ann, 0)
+    for number in [2, u64.max_value()] {
+      expect send("ann", reading(ann, number, "x")) == ack(ann, 0)
+    }
+
+    send_sigterm()
+    expect since.output().is_empty() and since.was_logged(`"hellos":2,`)
+    expect since.was_logged(
+      `"check_ins":3,"readings_delivered":0,"readings_repeated":1,"readings_early":2,`
+    )
+  })
+}
+
+test "a reading keeps its session alive, unless it has the wrong sender, id or size" {
+  with_server(["--bucket", "10s", "--idle-buckets", "1"], () => {
+    ann = shake_hands("ann")
+    bo = shake_hands("bo")
+    wait(10s)
+    since = checkpoint()
+    expect send("ann", reading(ann, each(u64(0), 1, 5), each("", "x"))).size == 28
+    expect send("ann", reading(bo, 1, "x")).is_empty()
+    expect send("bo", reading(ann, 1, "x")).is_empty()
+    expect send("bo", reading(bo, 1, "")[..27]).is_empty()
+    expect send("bo", reading(bo, 1, "x".repeat(1025))).is_empty()
+    expect send("bo", ack(bo, 0)).is_empty()
+
+    wait(10s)
+    expect send("ann", reading(ann, 0, "")).size == 28
+    expect send("bo", reading(bo, 0, "")).is_empty()
+
+    send_sigterm()
+    expect since.was_logged(`"rejected_malformed":3,`)
+    expect since.was_logged(`"rejected_no_session":1,"rejected_wrong_id":2}`)
   })
 }

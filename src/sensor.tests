@@ -9,3 +9,12 @@ pub fn is_cookie(reply: [u8]) -> Bool { reply.size == 20 and reply.starts_with([
 pub fn is_welcome(reply: [u8]) -> Bool { reply.size == 20 and reply.starts_with(['S', 'G', 1, 4]) }
 
 pub fn bucket_of(cookie: [u8]) -> u64? { cookie.be64(4) }
+
+// A reading for the session that this welcome opened. With no data, it's a check-in.
+pub fn reading(welcome: [u8], number: u64, data: [u8]) -> List<u8> {
+  concat(["SG", [1, 5], welcome[4..], number.be_bytes(), data])
+}
+
+pub fn ack(welcome: [u8], number: u64) -> List<u8> {
+  concat(["SG", [1, 6], welcome[4..], number.be_bytes()])
+}

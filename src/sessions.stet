@@ -18,7 +18,11 @@ fn SessionId.random() -> SessionId {
   }
 }
 
-pub data Session { id: SessionId, last_seen: Bucket }
+pub data Session {
+  id: SessionId,
+  last_seen: Bucket,
+  last_delivered: u64 = 0,  // the number of its last reading whose line has been written
+}
 
 pub type SessionCount = Int where it >= 1, "has to be at least 1"
 
@@ -77,7 +81,8 @@ pub spec fn Sessions.has_room_for(self, sender: Sender) -> Bool {
 // displaces a session.
 pub fn Sessions.admit(edit self, verified: Verified, bucket: Bucket) -> SessionId {
   claim if succeeds {
-    @live.get(verified.sender) == Session { id: result, last_seen: bucket }
+    last_delivered = (old @live).get(verified.sender)?.last_delivered else 0
+    @live.get(verified.sender) == Session { id: result, last_seen: bucket, last_delivered }
   }
 
   claim if (old @live).get(verified.sender) is some(session) { succeeds and result == session.id }
@@ -108,6 +113,14 @@ pub fn Sessions.admit(edit self, verified: Verified, bucket: Bucket) -> SessionI
   @count_by_network.increment(network)
   @live[verified.sender] = Session { id, last_seen: bucket }
   id
+}
+
+// Renews the sender's session if it has this id, and returns its last delivered reading's number.
+pub fn Sessions.renew(edit self, sender: Sender, id: SessionId, bucket: Bucket) -> u64 {
+  edit session = @live.get(sender) else fail Rejection.no_session
+  if session.id != id { fail Rejection.wrong_id }
+  session.last_seen = bucket
+  session.last_delivered
 }
 
 // Ends the sessions that have been idle for `idle_buckets` whole buckets, as `bucket` begins.
