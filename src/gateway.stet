@@ -1,19 +1,28 @@
 // All of the server's state, and what each datagram does to it. Nothing here waits.
 import ./cookies { Bucket, BucketCount, Cookie, Issuer, Sender }
 import ./counts { Counts, add_one }
+import ./deliveries { Delivery }
+import ./output { Outcome }
 import ./rejections { Rejection }
-import ./sessions { Limits, Sessions }
+import ./sessions { Limits, SessionId, Sessions }
 import ./wire
 
 pub type Interval = Duration where it >= 1s, "has to be at least 1s"
 
 pub data Config { bucket_length: Interval, buckets_per_secret: BucketCount, limits: Limits }
 
+// The output takes one line at a time, so this is the only reading that the server ever holds.
+type Line = idle | due(Delivery) | writing(Delivery)
+
+// With `ack_later`, the reading's line is due. Its ack comes from `ack`, once that has been tried.
+pub type Answer = reply(List<u8>) | ack_later(SessionId)
+
 pub type Gateway {
   config: Config,
   started: MonotonicTime,
   issuer: Issuer,
   sessions: Sessions,
+  line: Line = :idle,
   counts: Counts = Counts {},
   reported: Counts = Counts {},
 }
@@ -98,13 +107,13 @@ pub fn Gateway.advance(edit self, now: MonotonicTime) {
   @sessions.expire(@issuer.bucket)
 }
 
-fn Gateway.reply_to(edit self, sender: Sender, packet: [u8]) -> wire.Reply {
+fn Gateway.reply_to(edit self, sender: Sender, packet: [u8]) -> Answer {
   request = wire.decode_request(packet) else fail Rejection.malformed
   match request {
     :first_hello => {
       add_one(edit @counts.hellos)
       add_one(edit @counts.cookies_issued)
-      :cookie(@issuer.issue(sender))
+      :reply(wire.encode_reply(:cookie(@issuer.issue(sender))))
     }
     :second_hello(cookie) => {
       add_one(edit @counts.hellos)
@@ -112,13 +121,13 @@ fn Gateway.reply_to(edit self, sender: Sender, packet: [u8]) -> wire.Reply {
       is_new = not @sessions.live.has(sender)
       id = @sessions.admit(verified, @issuer.bucket)
       if is_new { add_one(edit @counts.sessions_created) }
-      :welcome(id)
+      :reply(wire.encode_reply(:welcome(id)))
     }
     :reading(reading) => @take_reading(sender, reading)
   }
 }
 
-fn Gateway.take_reading(edit self, sender: Sender, reading: wire.Reading) -> wire.Reply {
+fn Gateway.take_reading(edit self, sender: Sender, reading: wire.Reading) -> Answer {
   last_delivered = @sessions.renew(sender, reading.session, @issuer.bucket)
   if reading.data.is_empty() {
     add_one(edit @counts.check_ins)
@@ -126,11 +135,20 @@ fn Gateway.take_reading(edit self, sender: Sender, reading: wire.Reading) -> wir
     add_one(edit @counts.readings_repeated)
   } else if reading.number - last_delivered > 1 {
     add_one(edit @counts.readings_early)
+  } else if @line is not :idle {
+    add_one(edit @counts.readings_deferred)
   } else {
-    add_one(edit @counts.readings_deferred)  // There's no output yet.
+    @line = :due(Delivery {
+      sender,
+      session: reading.session,
+      number: reading.number,
+      data: copy reading.data,
+    })
+
+    return :ack_later(reading.session)
   }
 
-  :ack(reading.session, last_delivered)
+  :reply(wire.encode_reply(:ack(reading.session, last_delivered)))
 }
 
 // These read the bytes themselves, so that the claims below cover the decoder too.
@@ -166,8 +184,8 @@ spec fn one_if(condition: Bool) -> Int {
   if condition { 1 } else { 0 }
 }
 
-// Returns the reply to a datagram, or none if it's rejected.
-pub fn Gateway.answer(edit self, sender: Sender, packet: [u8], now: MonotonicTime) -> List<u8>? {
+// Returns the answer to a datagram, or none if it's rejected.
+pub fn Gateway.answer(edit self, sender: Sender, packet: [u8], now: MonotonicTime) -> Answer? {
   // A cookie is judged by the bucket that `now` is in.
   claim @issuer.bucket == max(old @issuer.bucket, @bucket_at(now))
 
@@ -178,7 +196,7 @@ pub fn Gateway.answer(edit self, sender: Sender, packet: [u8], now: MonotonicTim
   }
 
   // Nobody is welcomed without a valid cookie and a session.
-  claim if result is some(reply) and reply[3] == 4 {
+  claim if result is some(:reply(reply)) and reply[3] == 4 {
     @is_valid_echo(sender, packet)
       and @sessions.live.get(sender) is some(session)
       and session.last_seen == @issuer.bucket
@@ -198,14 +216,14 @@ pub fn Gateway.answer(edit self, sender: Sender, packet: [u8], now: MonotonicTim
   // A valid cookie is only turned away if its sender has no session, and there's no room for one.
   claim if @is_valid_echo(sender, packet) {
     match result {
-      some(reply) => reply[3] == 4
+      some(answer) => answer is :reply(reply) and reply[3] == 4
       none => not @sessions.live.has(sender) and not @sessions.has_room_for(sender)
     }
   }
 
   // A first hello always gets a cookie, which is valid as soon as it's echoed.
   claim if is_hello(packet, kind: 1) {
-    result is some(reply)
+    result is some(:reply(reply))
       and reply.size == 20
       and reply.starts_with(['S', 'G', 1, 2])
       and reply.be64(4) == @issuer.bucket
@@ -215,7 +233,7 @@ pub fn Gateway.answer(edit self, sender: Sender, packet: [u8], now: MonotonicTim
 
   // Only those two get a reply, so two servers can't be set to answer each other.
   claim if result is not none { is_hello(packet, kind: 1) or @is_valid_echo(sender, packet) }
-  claim if result is some(reply) { reply.size <= packet.size }
+  claim if result is some(:reply(reply)) { reply.size <= packet.size }
 
   // Without a valid cookie, a packet changes nothing but the counts and what its time changes.
   claim if not @is_valid_echo(sender, packet) {
@@ -251,12 +269,39 @@ pub fn Gateway.answer(edit self, sender: Sender, packet: [u8], now: MonotonicTim
   }
 
   @advance(now)
-  reply = @reply_to(sender, packet) catch reason {
+  @reply_to(sender, packet) catch reason {
     add_one(edit @counts.rejections.get_or_insert(reason, 0))
     return none
   }
+}
 
-  wire.encode_reply(reply)
+// Returns the reading whose line is due, if there is one. The caller has to call `end_line`.
+pub fn Gateway.begin_line(edit self) -> Delivery? {
+  :due(delivery) = copy @line else return none
+  @line = :writing(delivery)
+  delivery
+}
+
+// Takes in what became of the line that was begun. Unless it was written, its reading is forgotten.
+pub fn Gateway.end_line(edit self, outcome: Outcome) {
+  :writing(delivery) = @line else return
+  match outcome {
+    :written => {
+      @sessions.note_delivery(delivery.sender, delivery.session, delivery.number)
+      add_one(edit @counts.readings_delivered)
+    }
+    :no_room => add_one(edit @counts.readings_deferred)
+    :failed(_) => {}
+  }
+
+  @line = :idle
+}
+
+// Returns the session's ack as it stands, or none if that session has ended.
+pub fn Gateway.ack(self, sender: Sender, id: SessionId) -> List<u8>? {
+  session = try @sessions.live.get(sender)
+  if session.id != id { return none }
+  wire.encode_reply(:ack(id, session.last_delivered))
 }
 
 pub fn Gateway.count_unsent_reply(edit self) {

@@ -13,6 +13,12 @@ table Who | address: u32 | port: u16 {
 
 fn Who.sender(self) -> Sender { Sender { address: :v4(@address), port: @port } }
 
+// Returns the reply to a datagram whose line isn't due.
+fn Gateway.exchange(edit self, sender: Sender, packet: [u8], now: MonotonicTime) -> List<u8>? {
+  :reply(bytes) = try @answer(sender, packet, now) else panic("a line is due")
+  bytes
+}
+
 type Age = Int where 0 <= it < 4  // 0 is the latest cookie that anyone was given.
 type Position = Int where 0 <= it < 16
 type Seconds = Int where 0 <= it <= 25
@@ -49,7 +55,7 @@ fn Trial.bucket(self) -> Int { @seconds / 10 }
 fn Trial.send(edit self, who: Who, packet: [u8]) -> List<u8>? {
   bucket = @bucket()
   @sessions.retain(session => bucket - session.last_seen <= 2)
-  @gateway.answer(who.sender(), packet, @started + 1s * @seconds)
+  @gateway.exchange(who.sender(), packet, @started + 1s * @seconds)
 }
 
 fn Trial.hello(edit self, who: Who) -> List<u8> {
@@ -115,10 +121,10 @@ test "the gateway agrees with a model that remembers every cookie" (steps: List<
 test "a cookie expires exactly as the second bucket after its own begins" {
   started = Clock.monotonic()
   var gateway = Gateway.new(config, started)
-  cookie = gateway.answer(Who.ann.sender(), first_hello(), started + each(10s, 20s - 1us))
+  cookie = gateway.exchange(Who.ann.sender(), first_hello(), started + each(10s, 20s - 1us))
   echo = second_hello(cookie else panic("a first hello is always answered"))
-  expect gateway.answer(Who.ann.sender(), echo, started + 30s - 1us) is not none
-  expect gateway.answer(Who.ann.sender(), echo, started + each(30s, 24h * 36_500)) is none
+  expect gateway.exchange(Who.ann.sender(), echo, started + 30s - 1us) is not none
+  expect gateway.exchange(Who.ann.sender(), echo, started + each(30s, 24h * 36_500)) is none
 }
 
 test "a cookie lasts at least one bucket's length and less than two, whenever it's issued" (
@@ -129,13 +135,13 @@ test "a cookie lasts at least one bucket's length and less than two, whenever it
   started = Clock.monotonic()
   issued = started + 1us * issued_micros
   var gateway = Gateway.new(Config { ..config, bucket_length: length }, started)
-  cookie = gateway.answer(Who.ann.sender(), first_hello(), issued)
+  cookie = gateway.exchange(Who.ann.sender(), first_hello(), issued)
   echo = second_hello(cookie else panic("a first hello is always answered"))
-  expect gateway.answer(Who.ann.sender(), echo, issued + length) is not none
-  expect gateway.answer(Who.ann.sender(), echo, issued + length * 2) is none
+  expect gateway.exchange(Who.ann.sender(), echo, issued + length) is not none
+  expect gateway.exchange(Who.ann.sender(), echo, issued + length * 2) is none
 
   // A stale reading of the clock doesn't bring it back.
-  expect gateway.answer(Who.ann.sender(), echo, each(issued, started - 1h)) is none
+  expect gateway.exchange(Who.ann.sender(), echo, each(issued, started - 1h)) is none
 }
 
 test "the timer is set for the first instant of the next bucket" (elapsed_micros: u32) {

@@ -21,6 +21,7 @@ claim never uses Log except [
   Gateway.report,
   cookies.Issuer.advance,
   log_address,
+  serve.log_output_failure,
   cli.report,
   io.report,
 ]
@@ -62,11 +63,15 @@ fn main() -> u8 {
   with Log = logging.JsonLogger.new() {
     with SharedGateway = Gateway.new(options.config(), Clock.monotonic()) {
       log_address(options.listen.line_with_port(port))
-      was_told_to_stop = tasks.cancel_when(
+      ending = tasks.cancel_when(
         () => serve.run(socket, options.report_every),
         () => { _ = Signal.wait_for_term() },
       )
-      if was_told_to_stop { 0 } else { io.report(1, "gateway: the socket failed") }
+      match ending {
+        :canceled => 0
+        :socket_failed => io.report(1, "gateway: the socket failed")
+        :output_failed => 1
+      }
     }
   }
 }

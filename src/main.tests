@@ -1,7 +1,12 @@
 // These tests run the real main on a simulated network and clock.
+import codec
+import json
 import server/scenarios {
   checkpoint, kill, move_clock, start, send_sigterm, udp_connect_to, wait, write_bytes,
 }
+import sim
+import system
+import time
 import ./sensor { ack, bucket_of, first_hello, is_cookie, is_welcome, reading, second_hello }
 
 with scenarios
@@ -388,5 +393,143 @@ test "a reading keeps its session alive, unless it has the wrong sender, id or s
     send_sigterm()
     expect since.was_logged(`"rejected_malformed":3,`)
     expect since.was_logged(`"rejected_no_session":1,"rejected_wrong_id":2}`)
+  })
+}
+
+// The server only writes a line if the output takes it without a wait, as a real one with room
+// does. By default, the simulator would make every write wait a little.
+fn with_delivering_server(flags: [Str] = [], scene: fn()) {
+  sim.set_max_delay(0ms)
+  with_server(flags, scene)
+}
+
+// Returns the lines that have been written, each from its sender's port on.
+fn lines_since(since: scenarios.Checkpoint) -> List<Text> {
+  since.output().lines().map(line => {
+    copy (line.cut_text(`Z","from":"127.0.0.1:`).1 else panic("not a reading: {line}"))
+  })
+}
+
+const ann_port = 40_001
+const bo_port = 40_002
+
+fn line_of(port: Int, welcome: [u8], number: Int, hex: Str) -> Text {
+  "{port}\",\"session\":\"{codec.hex(welcome[4..])}\",\"number\":{number},\"data\":\"{hex}\"}"
+}
+
+test "each reading is written once and in order, and only for its session's own sensor" {
+  with_delivering_server(() => {
+    since = checkpoint()
+    ann = shake_hands("ann")
+    expect send("ann", reading(ann, 0, "")) == ack(ann, 0)
+    expect send("ann", reading(ann, 1, "21.5")) == ack(ann, 1)
+    var lines: List<Text> = [line_of(ann_port, ann, 1, "32312e35")]
+    expect lines_since(since) == lines
+
+    expect send("ann", reading(ann, 1, "99")) == ack(ann, 1)
+    expect send("ann", reading(ann, 3, "c")) == ack(ann, 1)
+    expect send("ann", reading(ann, 2, "b")) == ack(ann, 2)
+    expect send("ann", reading(ann, 3, "c")) == ack(ann, 3)
+    expect send("ann", reading(ann, 0, "x")) == ack(ann, 3)
+    expect send("ann", reading(ann, u64.max_value(), "x")) == ack(ann, 3)
+    lines += [line_of(ann_port, ann, 2, "62"), line_of(ann_port, ann, 3, "63")]
+    expect lines_since(since) == lines
+
+    // Ann reboots.
+    expect shake_hands("ann") == ann
+    expect send("ann", reading(ann, 4, "")) == ack(ann, 3)
+
+    expect send("bo", reading(ann, 4, "d")).is_empty()
+    bo = shake_hands("bo")
+    expect send("bo", reading(ann, 4, "d")).is_empty()
+    expect send("bo", reading(bo, 1, List.filled(1024, u8(0xff)))) == ack(bo, 1)
+    lines.push(line_of(bo_port, bo, 1, "f".repeat(2048)))
+
+    expect send("ann", reading(ann, 4, "")[..27]).is_empty()
+    expect send("ann", reading(ann, 4, "d".repeat(1025))).is_empty()
+    expect send("ann", ack(ann, 3)).is_empty()
+
+    send_sigterm()
+    expect since.exit_codes() == [0] and lines_since(since) == lines
+    expect log_since(since) == [
+      `"warn","msg":"rejected","reason":"malformed","packets":3}`,
+      `"warn","msg":"rejected","reason":"no_session","packets":1}`,
+      `"warn","msg":"rejected","reason":"wrong_id","packets":1}`,
+      `"info","msg":"counts","hellos":6,"cookies_issued":3,"sessions_created":2,"live_sessions":2,`
+        + `"replies_unsent":0,"check_ins":2,"readings_delivered":4,"readings_repeated":2,`
+        + `"readings_early":2,"readings_deferred":0,"rejected_malformed":3,`
+        + `"rejected_future_bucket":0,"rejected_expired_bucket":0,"rejected_wrong_tag":0,`
+        + `"rejected_server_full":0,"rejected_network_full":0,"rejected_no_session":1,`
+        + `"rejected_wrong_id":1}`,
+    ]
+  })
+}
+
+test "readings keep a session alive, and the next session's start again at 1" {
+  with_delivering_server(["--bucket", "1s", "--idle-buckets", "2"], () => {
+    since = checkpoint()
+    first = shake_hands("ann")
+    wait(2s)
+    expect send("ann", reading(first, 1, "a")) == ack(first, 1)
+    wait(2s)
+    expect send("ann", reading(first, 0, "")) == ack(first, 1)
+    wait(3s)
+    expect send("ann", reading(first, 2, "b")).is_empty()
+
+    second = shake_hands("ann")
+    expect second != first and send("ann", reading(second, 0, "")) == ack(second, 0)
+    expect send("ann", reading(second, 1, "b")) == ack(second, 1)
+    expect lines_since(since)
+      == [line_of(ann_port, first, 1, "61"), line_of(ann_port, second, 1, "62")]
+
+    send_sigterm()
+    expect since.was_logged(`"rejected_no_session":1,`)
+  })
+}
+
+test "a line has the date on which its reading arrived" {
+  with_delivering_server(() => {
+    ann = shake_hands("ann")
+    move_clock(each(-1h, 1h))
+    since = checkpoint()
+    _ = send("ann", reading(ann, 1, "a"))
+    written = json.parse(since.output()).at("time").text()
+    expect time.parse(written) is some(arrived) and since.at <= arrived.ms() < since.at + 100
+  })
+}
+
+test "a reading that finds no room isn't kept, and is delivered when it's sent again" {
+  with_delivering_server(() => {
+    since = checkpoint()
+    ann = shake_hands("ann")
+    Stdout.write_unbuffered.answer_next(:canceled)
+    expect send("ann", reading(ann, 1, "a")) == ack(ann, 0)
+    wait(1s)
+    expect since.output().is_empty()
+
+    expect send("ann", reading(ann, 1, "b")) == ack(ann, 1)
+    send_sigterm()
+    expect lines_since(since) == [line_of(ann_port, ann, 1, "62")]
+    expect since.was_logged(
+      `"readings_delivered":1,"readings_repeated":0,"readings_early":0,"readings_deferred":1,`
+    )
+  })
+}
+
+test "if the output fails, the reading gets no ack and no count, and the server exits with 1" {
+  with_delivering_server(() => {
+    ann = shake_hands("ann")
+    expect send("ann", reading(ann, 1, "a")) == ack(ann, 1)
+
+    since = checkpoint()
+    reason = each(system.FsError.closed, :full)
+    Stdout.write_unbuffered.answer_next(:failed(reason))
+    expect send("ann", reading(ann, 2, "b")).is_empty()
+    expect since.exit_codes() == [1]
+    [failure, counts] = log_since(since) else panic("not two lines")
+    expect failure == "\"error\",\"msg\":\"output failed\",\"reason\":\"{reason}\"}"
+    expect counts.contains(
+      `"readings_delivered":1,"readings_repeated":0,"readings_early":0,"readings_deferred":0,`
+    )
   })
 }

@@ -1,11 +1,14 @@
-// Connects the gateway to a socket and the clock.
+// Connects the gateway to a socket, the output and the clock.
 import addr { Endpoint }
+import logging
 import net
-import system
+import system { FsError }
 import tasks
 import ./cookies { Sender }
 import ./counts
 import ./gateway { Gateway }
+import ./output
+import ./sessions { SessionId }
 
 // No datagram is larger. With a smaller limit, the runtime would drop the long ones unseen.
 const max_datagram_size = 65_536
@@ -16,10 +19,17 @@ const max_reply_wait = 10ms
 // A receive begins again after this long, so that one which is stuck can't leave the server deaf.
 const max_receive_wait = 1s
 
+// The task that answers datagrams and the one that writes lines take turns, by these.
+const line_is_due = tasks.Notify.new()
+const line_was_tried = tasks.Notify.new()
+
 pub shared port SharedGateway = Gateway {
+  ack,
   advance,
   answer,
+  begin_line,
   count_unsent_reply,
+  end_line,
   next_bucket_at,
   report,
 }
@@ -34,6 +44,14 @@ fn sender_of(peer: net.Peer) -> Sender {
 
   endpoint = peer.endpoint() else Endpoint { address: :v6(0, 0), port: 0 }
   Sender { address: endpoint.address, port: endpoint.port, zone: peer.zone }
+}
+
+// Has the line that's due written, if there's room, and then returns its session's ack. Returns
+// none if the server is stopping, as it is once the output has failed.
+fn ack_after_line(sender: Sender, id: SessionId) -> List<u8>? {
+  line_is_due.wake_all()
+  if line_was_tried.wait() is not :woke { return none }
+  SharedGateway.ack(sender, id)
 }
 
 // Waits a while for a datagram, and answers it. Returns false if it's canceled, or if the socket
@@ -53,7 +71,7 @@ fn answer_next_datagram(socket: net.Socket, edit packet: List<u8>) -> Bool {
   claim before Udp.reply(_, to, bytes) {
     last Udp.receive returned :ok(_, peer)
       and to == peer
-      and last SharedGateway.answer returned some(reply)
+      and last SharedGateway.answer returned some(:reply(reply))
       and bytes == reply
   }
 
@@ -81,9 +99,14 @@ fn answer_next_datagram(socket: net.Socket, edit packet: List<u8>) -> Bool {
     :closed | :canceled | :malformed => return false
   }
 
-  reply = SharedGateway.answer(sender_of(peer), packet, Clock.monotonic()) else return true
+  sender = sender_of(peer)
+  answer = SharedGateway.answer(sender, packet, Clock.monotonic()) else return true
+  reply = match take answer {
+    :reply(bytes) => bytes
+    :ack_later(id) => ack_after_line(sender, id) else return true
+  }
 
-  // There's no second try, since a sensor that gets no reply sends its hello again.
+  // There's no second try, since a sensor that gets no reply sends its packet again.
   outcome = tasks.limit_waits(max_reply_wait, () => Udp.reply(socket, peer, reply))
   if outcome is not :sent { SharedGateway.count_unsent_reply() }
   true
@@ -97,6 +120,18 @@ fn answer_datagrams(socket: net.Socket) {
   var packet = List<u8>()
   packet.reserve(max_datagram_size + 1)
   while answer_next_datagram(socket, edit packet) {}
+}
+
+// Writes each line that's due. Returns why the output failed, or none if it's canceled.
+fn write_lines() -> FsError? {
+  while line_is_due.wait_for_item(() => SharedGateway.begin_line()) is :ok(delivery) {
+    outcome = output.write_line(delivery.line(Clock.now()))
+    SharedGateway.end_line(outcome)
+    if outcome is :failed(reason) { return reason }
+    line_was_tried.wake_all()
+  }
+
+  none
 }
 
 // Keeps the schedule while no datagrams arrive. `answer` doesn't rely on this being on time.
@@ -115,21 +150,26 @@ fn report_every(interval: Duration) {
   while tasks.sleep(interval) is :woke { SharedGateway.report(Clock.monotonic()) }
 }
 
-// Returns true if it was canceled, and false if the socket failed.
-pub fn run(socket: net.Socket, report_interval: Duration) -> Bool {
+fn log_output_failure(reason: FsError) { logging.error("output failed", [("reason", "{reason}")]) }
+
+pub type Ending = canceled | socket_failed | output_failed
+
+pub fn run(socket: net.Socket, report_interval: Duration) -> Ending {
   claim before SharedGateway.report(time) { Clock.monotonic returned time }
-  claim never uses Stdout
+  claim never uses Stdout except [write_lines]
 
   // Nothing that arrives can crash the server. That leaves out a count that passes 2^56, and the
   // library code that turns a log line into JSON, which gets nothing of a sender's.
   claim never panics except [counts.add_one, system.begin_json_record, "deep recursion"]
 
-  tasks.cancel_when(
+  (_, output_failure, _, _) = tasks.race(
     () => answer_datagrams(socket),
-    () => {
-      _ = tasks.all(advance_each_bucket, () => report_every(report_interval))
-    },
+    write_lines,
+    advance_each_bucket,
+    () => report_every(report_interval),
   )
+  if output_failure is some(reason) { log_output_failure(reason) }
   SharedGateway.report(Clock.monotonic())
-  tasks.is_canceled()
+  if output_failure is not none { return :output_failed }
+  if tasks.is_canceled() { :canceled } else { :socket_failed }
 }

@@ -32,6 +32,7 @@ shared port Honest = Diary { note_cookie, note_echo, note_welcome }
 
 with fake_net,
   Udp = fake_net.FakeUdp {},
+  Stdout = system.FakeStdout.new(),
   Honest = Diary {},
   SharedGateway = Gateway.new(config, Clock.monotonic())
 
@@ -209,7 +210,7 @@ test "a datagram that's forged to come from [::]:0 is counted, and the server ca
 
 test "a socket that fails ends the server" {
   Udp.receive.answer_next(:closed)
-  expect not run(listen(), report_interval: 1m)
+  expect run(listen(), report_interval: 1m) == :socket_failed
 }
 
 test "a reply that's stuck doesn't hold up the next sensor" {

@@ -123,6 +123,13 @@ pub fn Sessions.renew(edit self, sender: Sender, id: SessionId, bucket: Bucket) 
   session.last_delivered
 }
 
+// Notes that a reading's line has been written. Its session may have ended while that went on.
+pub fn Sessions.note_delivery(edit self, sender: Sender, id: SessionId, number: u64) {
+  if edit @live.get(sender) is some(session) and session.id == id {
+    session.last_delivered = number
+  }
+}
+
 // Ends the sessions that have been idle for `idle_buckets` whole buckets, as `bucket` begins.
 pub fn Sessions.expire(edit self, bucket: Bucket) {
   claim every sender, session in @live { (old @live).get(sender) == session }
