@@ -282,6 +282,8 @@ pub fn Gateway.begin_line(edit self) -> Delivery? {
   delivery
 }
 
+pub fn Gateway.is_writing(self) -> Bool { @line is :writing(_) }
+
 // Takes in what became of the line that was begun. Unless it was written, its reading is forgotten.
 pub fn Gateway.end_line(edit self, outcome: Outcome) {
   :writing(delivery) = @line else return

@@ -4,17 +4,26 @@ import tasks
 
 pub type Outcome = written | no_room | failed(FsError)
 
-// A line that has begun to go out is never given up, since the next would be joined to its stump.
+// A terminal or a TCP socket may take just part of a line. The rest is never given up, since the
+// next line would be joined to that part, and the runtime would exit with 101 for lost output.
 const ms_to_finish = Int.max_value()
 
-// Writes all of the line, or none of it if the output has no room right now.
-pub fn write_line(line: Str) -> Outcome {
-  // The write is canceled as soon as it has to wait. A time limit would do that too, but even the
-  // shortest takes a millisecond, so a full output would limit the server to 1,000 packets a
-  // second.
+// A line that's partly written is stuck if the rest takes longer than this.
+const max_line_wait = 1ms
+
+// Writes all of the line, or none of it if the output has no room right now. If it gets stuck
+// partway, this calls `when_stuck` and goes on waiting, even if it's canceled.
+pub fn write_line(line: Str, when_stuck: concurrent fn()) -> Outcome {
   outcome = tasks.cancel_when(
     () => Stdout.write_unbuffered(line, ms_to_finish),
-    () => { _ = tasks.sleep(0s) },
+    () => {
+      // Cancel the write as soon as it has to wait. A time limit would do that too, but even the
+      // shortest takes a millisecond, so a full output would hold the server to 1,000 packets a
+      // second.
+      _ = tasks.sleep(0s)
+      tasks.cancel_siblings()
+      if tasks.sleep(max_line_wait) is :woke { when_stuck() }
+    },
   )
   match outcome {
     :done => :written

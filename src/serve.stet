@@ -19,6 +19,9 @@ const max_reply_wait = 10ms
 // A receive begins again after this long, so that one which is stuck can't leave the server deaf.
 const max_receive_wait = 1s
 
+// As the server stops, a line that's partly written gets this long to finish.
+const max_last_line_wait = 1s
+
 // The task that answers datagrams and the one that writes lines take turns, by these.
 const line_is_due = tasks.Notify.new()
 const line_was_tried = tasks.Notify.new()
@@ -30,6 +33,7 @@ pub shared port SharedGateway = Gateway {
   begin_line,
   count_unsent_reply,
   end_line,
+  is_writing,
   next_bucket_at,
   report,
 }
@@ -122,10 +126,12 @@ fn answer_datagrams(socket: net.Socket) {
   while answer_next_datagram(socket, edit packet) {}
 }
 
-// Writes each line that's due. Returns why the output failed, or none if it's canceled.
+// Writes each line that's due. Returns why the output failed, or none if it's canceled. This has a
+// task of its own so that datagrams are still answered while a line is stuck.
 fn write_lines() -> FsError? {
   while line_is_due.wait_for_item(() => SharedGateway.begin_line()) is :ok(delivery) {
-    outcome = output.write_line(delivery.line(Clock.now()))
+    outcome =
+      output.write_line(delivery.line(Clock.now()), when_stuck: () => line_was_tried.wake_all())
     SharedGateway.end_line(outcome)
     if outcome is :failed(reason) { return reason }
     line_was_tried.wake_all()
@@ -150,7 +156,19 @@ fn report_every(interval: Duration) {
   while tasks.sleep(interval) is :woke { SharedGateway.report(Clock.monotonic()) }
 }
 
-fn log_output_failure(reason: FsError) { logging.error("output failed", [("reason", "{reason}")]) }
+fn log_output_failure(reason: LogLine) { logging.error("output failed", [("reason", reason)]) }
+
+// No cancel ends the write of a line that's stuck, so the only way to stop without it is to quit.
+fn finish_line_or_quit() {
+  is_finished = tasks.uncanceled(
+    forever,
+    () => line_was_tried.wait_until(max_last_line_wait, () => not SharedGateway.is_writing()),
+  )
+  if is_finished { return }
+  log_output_failure("its last line is only partly written")
+  SharedGateway.report(Clock.monotonic())
+  tasks.quit(1)
+}
 
 pub type Ending = canceled | socket_failed | output_failed
 
@@ -163,12 +181,15 @@ pub fn run(socket: net.Socket, report_interval: Duration) -> Ending {
   claim never panics except [counts.add_one, system.begin_json_record, "deep recursion"]
 
   (_, output_failure, _, _) = tasks.race(
-    () => answer_datagrams(socket),
+    () => {
+      answer_datagrams(socket)
+      finish_line_or_quit()
+    },
     write_lines,
     advance_each_bucket,
     () => report_every(report_interval),
   )
-  if output_failure is some(reason) { log_output_failure(reason) }
+  if output_failure is some(reason) { log_output_failure("{reason}") }
   SharedGateway.report(Clock.monotonic())
   if output_failure is not none { return :output_failed }
   if tasks.is_canceled() { :canceled } else { :socket_failed }

@@ -1,0 +1,233 @@
+#!/usr/bin/env python3
+"""Delivers readings through the built server to real outputs, which fill up, resume and close."""
+import contextlib
+import datetime
+import json
+import os
+import pty
+import select
+import socket
+import subprocess
+import sys
+import time
+import tty
+
+PORT = int(os.environ["PORT"])
+LARGEST = b"\xff" * 1024
+
+
+class Sensor:
+    def __init__(self, host="127.0.0.1"):
+        family = socket.AF_INET6 if ":" in host else socket.AF_INET
+        self.sock = socket.socket(family, socket.SOCK_DGRAM)
+        self.sock.connect((host, PORT))
+        self.sock.settimeout(10)
+        self.port = self.sock.getsockname()[1]
+        self.sock.send(b"SG\x01\x01" + bytes(16))
+        self.sock.send(b"SG\x01\x03" + self.sock.recv(100)[4:])
+        self.id = self.sock.recv(100)[4:]
+
+    def send(self, number, data):
+        self.sock.send(b"SG\x01\x05" + self.id + number.to_bytes(8, "big") + data)
+
+    def ack_of(self, number, data=LARGEST):
+        self.send(number, data)
+        ack = self.sock.recv(100)
+        assert len(ack) == 28 and ack[:20] == b"SG\x01\x06" + self.id
+        return int.from_bytes(ack[20:], "big")
+
+    def fill_output(self, first=1):
+        """Sends readings until one isn't delivered, and returns the last that was."""
+        number = first
+        while (ack := self.ack_of(number)) == number:
+            number += 1
+        assert ack == number - 1
+        return ack
+
+
+@contextlib.contextmanager
+def gateway(output, host="127.0.0.1"):
+    """Runs the server, which takes over the descriptor `output`."""
+    command = [os.environ["PROGRAM"], "--listen", f"{host}:{PORT}", "--report-every", "1h"]
+    server = subprocess.Popen(command, stdout=output, stderr=subprocess.PIPE)
+    os.close(output)
+    try:
+        assert json.loads(server.stderr.readline())["msg"] == "listening"
+        yield server
+    finally:
+        server.kill()
+        server.wait()
+
+
+def last_log(server, exit_code):
+    _, log = server.communicate(timeout=10)
+    assert server.returncode == exit_code, (server.returncode, log)
+    return [json.loads(line) for line in log.splitlines()]
+
+
+def drain(reader):
+    output = b""
+    while select.select([reader], [], [], 0.5)[0]:
+        output += os.read(reader, 1 << 16)
+    return output
+
+
+def assert_lines(output, sensor, first, last):
+    *lines, rest = output.split(b"\n")
+    found = [(line["session"], line["number"], line["data"]) for line in map(json.loads, lines)]
+    assert rest == b""
+    assert found == [(sensor.id.hex(), number, LARGEST.hex()) for number in range(first, last + 1)]
+
+
+def resident_kb(server):
+    with open(f"/proc/{server.pid}/status") as status:
+        return next(int(line.split()[1]) for line in status if line.startswith("VmRSS:"))
+
+
+def a_pipe_fills_resumes_and_closes():
+    reader, writer = os.pipe()
+    with gateway(writer) as server:
+        sensor = Sensor()
+        last = sensor.fill_output()
+        before, started = resident_kb(server), time.monotonic()
+        for _ in range(10_000):
+            assert sensor.ack_of(last + 1) == last
+        seconds, growth = time.monotonic() - started, resident_kb(server) - before
+        print(f"10,000 deferred readings: {seconds:.2f} s, and memory grew by {growth} KB")
+        assert seconds < 5 and growth < 512
+        assert len(Sensor().id) == 16
+
+        assert_lines(drain(reader), sensor, 1, last)
+        assert sensor.ack_of(last + 1) == last + 1
+        assert_lines(drain(reader), sensor, last + 1, last + 1)
+
+        os.close(reader)
+        sensor.send(last + 2, LARGEST)
+        failure, counts = last_log(server, exit_code=1)
+        assert not select.select([sensor.sock], [], [], 0)[0]
+    assert failure["msg"] == "output failed"
+    assert (counts["readings_delivered"], counts["readings_deferred"]) == (last + 1, 10_001), counts
+
+
+def sigterm_works_while_a_pipe_is_full():
+    reader, writer = os.pipe()
+    with gateway(writer) as server:
+        sensor = Sensor()
+        last = sensor.fill_output()
+        server.terminate()
+        [counts] = last_log(server, exit_code=0)
+    assert counts["readings_delivered"] == last
+    assert_lines(os.fdopen(reader, "rb").read(), sensor, 1, last)
+
+
+def a_file_always_has_room():
+    with gateway(os.open("readings", os.O_WRONLY | os.O_CREAT)) as server:
+        sensor = Sensor()
+        for first in range(1, 20_000, 20):  # Each is sent without waiting for the last one's ack.
+            for number in range(first, first + 20):
+                sensor.send(number, LARGEST)
+            for number in range(first, first + 20):
+                assert int.from_bytes(sensor.sock.recv(100)[20:], "big") == number
+        with open("readings", "rb") as file:
+            assert_lines(file.read(), sensor, 1, 20_000)
+
+
+def a_full_disk_ends_the_server():
+    with gateway(os.open("/dev/full", os.O_WRONLY)) as server:
+        Sensor().send(1, b"a")
+        failure, counts = last_log(server, exit_code=1)
+    assert failure["msg"] == "output failed" and counts["readings_delivered"] == 0
+
+
+def terminals():
+    """Yields terminals with less and less room, since one may happen to fill between two lines."""
+    for spaces in range(0, 4000, 250):
+        reader, writer = pty.openpty()
+        tty.setraw(writer)
+        os.write(writer, b" " * spaces)
+        yield reader, os.dup(writer)
+    raise AssertionError("no terminal took just part of a line")
+
+
+def fill_terminal(sensor):
+    """Returns the number of the last reading that was delivered."""
+    last = sensor.fill_output()
+    while True:
+        time.sleep(0.5)  # The system may still be moving what was written to a second buffer.
+        if (ack := sensor.ack_of(last + 1)) == last:
+            return last
+        last = sensor.fill_output(ack + 1)
+
+
+def a_terminal_that_takes_part_of_a_line_gets_the_rest():
+    for reader, writer in terminals():
+        with gateway(writer) as server:
+            sensor = Sensor()
+            last = fill_terminal(sensor)
+            assert Sensor().ack_of(1) == 0
+
+            output = drain(reader)
+            written = sensor.ack_of(0, b"")
+            assert_lines(output, sensor, 1, written)
+            assert sensor.ack_of(written + 1) == written + 1
+            assert_lines(drain(reader), sensor, written + 1, written + 1)
+            server.terminate()
+            [counts] = last_log(server, exit_code=0)
+        assert counts["readings_delivered"] == written + 1
+        if written == last + 1:
+            return
+
+
+def sigterm_works_while_a_line_is_stuck():
+    for reader, writer in terminals():
+        with gateway(writer) as server:
+            last = fill_terminal(Sensor())
+            server.terminate()
+            server.wait(5)
+            output = drain(reader)
+            was_stuck = not output.endswith(b"\n")
+            log = last_log(server, exit_code=1 if was_stuck else 0)
+        assert log[-1]["readings_delivered"] == last == output.count(b"\n")
+        if was_stuck:
+            assert [line["msg"] for line in log] == ["output failed", "counts"]
+            return
+
+
+def a_line_shows_its_sender_and_time(listen, sensor_host, shown):
+    reader, writer = os.pipe()
+    with gateway(writer, listen):
+        sensor = Sensor(sensor_host)
+        assert sensor.ack_of(1, b"21.5") == 1
+        line = json.loads(os.read(reader, 4096))
+    arrived = datetime.datetime.strptime(line.pop("time"), "%Y-%m-%dT%H:%M:%S.%f%z")
+    assert abs(arrived.timestamp() - time.time()) < 10
+    sender = f"{shown}:{sensor.port}"
+    assert line == {"from": sender, "session": sensor.id.hex(), "number": 1, "data": "32312e35"}
+
+
+def skip(reason):
+    with open(os.environ["SKIP_FILE"], "w") as file:
+        file.write(reason)
+
+
+def main():
+    if sys.platform != "linux":
+        return skip("it needs Linux's pipes, terminals and /proc")
+    a_pipe_fills_resumes_and_closes()
+    sigterm_works_while_a_pipe_is_full()
+    a_file_always_has_room()
+    a_full_disk_ends_the_server()
+    a_terminal_that_takes_part_of_a_line_gets_the_rest()
+    sigterm_works_while_a_line_is_stuck()
+    a_line_shows_its_sender_and_time("127.0.0.1", "127.0.0.1", "127.0.0.1")
+
+    try:
+        socket.socket(socket.AF_INET6, socket.SOCK_DGRAM).connect(("::1", PORT))
+    except OSError:
+        return skip("the rest of it needs IPv6")
+
+    a_line_shows_its_sender_and_time("[::1]", "::1", "[::1]")
+    a_line_shows_its_sender_and_time("[::ffff:127.0.0.1]", "127.0.0.1", "127.0.0.1")
+
+
+main()
