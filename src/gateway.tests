@@ -1,6 +1,6 @@
 // Compares the gateway with a model that's written from the rules. The model has no secret: it
 // simply remembers every cookie that was handed out.
-import ./sensor { first_hello, is_cookie, is_welcome, second_hello }
+import ./sensor { ack, first_hello, is_cookie, is_welcome, reading, second_hello }
 
 // Ann, Bo and Cy share an address.
 table Who | address: u32 | port: u16 {
@@ -23,6 +23,12 @@ type Age = Int where 0 <= it < 4  // 0 is the latest cookie that anyone was give
 type Position = Int where 0 <= it < 16
 type Seconds = Int where 0 <= it <= 25
 
+// A reading's number, beside the last that was delivered for its sender.
+type Numbered = zero | same | next | skipping | highest
+
+// What the output does with a line.
+type Room = plenty | full | partial
+
 type Step =
   | hello(Who)
   | handshake(Who)
@@ -31,9 +37,12 @@ type Step =
   | damage(Age, Position)
   | junk(Who, List<u8>)
   | wait(Seconds)
+  | report(Who, Numbered, data: List<u8>, Room)
+  | report_with_id(Who, Age, Room)  // 0 is the latest id that anyone was given.
+  | finish_line
 
 data GivenCookie { owner: Who, bucket: Int, echo: List<u8> }
-data ModelSession { owner: Who, welcome: List<u8>, last_seen: Int }
+data ModelSession { owner: Who, welcome: List<u8>, last_seen: Int, delivered: u64 = 0 }
 
 type Trial {
   gateway: Gateway,
@@ -42,6 +51,8 @@ type Trial {
   given: List<GivenCookie> = [],
   sessions: List<ModelSession> = [],
   welcomes: Set<List<u8>> = Set(),
+  stuck: List<u8>? = none,  // the welcome of the session whose line is partly written
+  tally: Map<Text, Int> = Map(),
 }
 
 const config = Config {
@@ -52,9 +63,13 @@ const config = Config {
 
 fn Trial.bucket(self) -> Int { @seconds / 10 }
 
-fn Trial.send(edit self, who: Who, packet: [u8]) -> List<u8>? {
+fn Trial.expire(edit self) {
   bucket = @bucket()
   @sessions.retain(session => bucket - session.last_seen <= 2)
+}
+
+fn Trial.send(edit self, who: Who, packet: [u8]) -> List<u8>? {
+  @expire()
   @gateway.exchange(who.sender(), packet, @started + 1s * @seconds)
 }
 
@@ -84,6 +99,78 @@ fn Trial.echo(edit self, who: Who, echo: [u8]) {
   }
 }
 
+// Sends a reading, and plays the output's part. Returns the ack, and the line that fell due.
+fn Trial.send_reading(edit self, who: Who, packet: [u8], room: Room) -> (List<u8>?, Delivery?) {
+  answer = @gateway.answer(who.sender(), packet, @started + 1s * @seconds)
+  due = @gateway.begin_line()
+  if due is not none and room != :partial {
+    @gateway.end_line(if room == :plenty { :written } else { :no_room })
+  }
+
+  match answer {
+    none => (none, due)
+    some(:reply(bytes)) => (bytes, due)
+    some(:ack_later(id)) => (@gateway.ack(who.sender(), id), due)
+  }
+}
+
+fn Trial.report(edit self, who: Who, welcome: [u8], numbered: Numbered, data: [u8], room: Room) {
+  @expire()
+  found = @sessions.find_where(session => session.owner == who)
+  last = if found is some(at) { @sessions[at].delivered } else { 0 }
+  number: u64 = match numbered {
+    :zero => 0
+    :same => last
+    :next => last + 1
+    :skipping => last + 2
+    :highest => u64.max_value()
+  }
+
+  (reply, due) = @send_reading(who, reading(welcome, number, data), room)
+  if data.size > 1024
+      or found is none
+      or @sessions.all(it => it.owner != who or it.welcome != welcome) {
+    if data.size <= 1024 {
+      @tally.increment(if found is none { "no_session" } else { "wrong_id" })
+    }
+
+    expect reply is none and due is none
+    return
+  }
+
+  at = found else panic("it was found")
+  @sessions[at].last_seen = @bucket()
+  is_due = not data.is_empty() and numbered == :next and @stuck is none
+  expect (due is not none) == is_due
+  if due is some(line) {
+    expect line.sender == who.sender() and line.number == number and line.data == data
+    expect line.session.high == welcome.be64(4) and line.session.low == welcome.be64(12)
+  }
+
+  if data.is_empty() {
+    @tally.increment("check_in")
+  } else if numbered is :zero | :same {
+    @tally.increment("repeated")
+  } else if numbered is :skipping | :highest {
+    @tally.increment("early")
+  } else if not is_due or room == :full {
+    @tally.increment("deferred")
+  } else if room == :partial {
+    @stuck = copy welcome
+  } else {
+    @note_delivery(welcome)
+  }
+
+  expect reply == ack(welcome, @sessions[at].delivered)
+}
+
+fn Trial.note_delivery(edit self, welcome: [u8]) {
+  @tally.increment("delivered")
+  for edit session in @sessions {
+    if session.welcome == welcome { session.delivered += 1 }
+  }
+}
+
 fn Trial.cookie(self, age: Age) -> GivenCookie? { copy try @given.get(@given.size - 1 - age) }
 
 fn Trial.take_step(edit self, step: Step) {
@@ -100,9 +187,29 @@ fn Trial.take_step(edit self, step: Step) {
     }
     :junk(who, packet) => {
       is_first_hello = packet.size == 20 and packet[..4] == first_hello()[..4]
-      if is_first_hello { _ = @hello(who) } else { @echo(who, packet) }
+      if is_first_hello {
+        _ = @hello(who)
+      } else if packet.size >= 28 and packet.starts_with(['S', 'G', 1, 5]) {
+        @report(who, packet[..20], :next, packet[28..], :plenty)
+      } else {
+        @echo(who, packet)
+      }
     }
     :wait(seconds) => @seconds += seconds
+    :report(who, numbered, data, room) => {
+      if not @sessions.any(session => session.owner == who) { @echo(who, @hello(who)) }
+      own = copy @sessions.first_where(session => session.owner == who) else return
+      @report(who, own.welcome, numbered, data, room)
+    }
+    :report_with_id(who, age, room) => {
+      welcomes = @welcomes.keys()
+      @report(who, welcomes.get(welcomes.size - 1 - age) else return, :next, "x", room)
+    }
+    :finish_line => {
+      welcome = @stuck.take() else return
+      @gateway.end_line(:written)
+      @note_delivery(welcome)
+    }
   }
 }
 
@@ -115,7 +222,41 @@ test "the gateway agrees with a model that remembers every cookie" (steps: List<
       == Set.of(trial.sessions.map(session => session.owner.sender()))
     expect trial.gateway.counts.cookies_issued == trial.given.size
     expect trial.gateway.counts.sessions_created == trial.welcomes.size
+    for session in trial.sessions {
+      expect trial.gateway.sessions.live.get(session.owner.sender()) is some(live)
+        and live.last_delivered == session.delivered
+        and live.last_seen == session.last_seen
+    }
+
+    counts = trial.gateway.counts
+    for (name, count) in [
+      ("check_in", counts.check_ins),
+      ("repeated", counts.readings_repeated),
+      ("early", counts.readings_early),
+      ("deferred", counts.readings_deferred),
+      ("delivered", counts.readings_delivered),
+      ("no_session", counts.rejected(:no_session)),
+      ("wrong_id", counts.rejected(:wrong_id)),
+    ] {
+      expect count == (trial.tally.get(name) else 0)
+    }
   }
+}
+
+test "a line that outlasts its session counts for nothing in the sensor's next one" {
+  started = Clock.monotonic()
+  var trial = Trial { gateway: Gateway.new(config, started), started }
+  steps: List<Step> = [
+    :report(:ann, :next, ['a'], :partial),
+    :wait(20),
+    :wait(20),
+    :handshake(:ann),
+    :finish_line,
+    :report(:ann, :next, ['b'], :plenty),
+  ]
+  for step in steps { trial.take_step(step) }
+  expect trial.gateway.counts.sessions_created == 2 and trial.gateway.counts.readings_delivered == 2
+  expect trial.gateway.sessions.live.get(Who.ann.sender())?.last_delivered == 1
 }
 
 test "a cookie expires exactly as the second bucket after its own begins" {
