@@ -1,10 +1,12 @@
 // These tests serve on a simulated network, where they can see inside the gateway.
 import addr { Endpoint }
+import codec
 import fake_net
+import json
 import sim
 import sockets { Datagrams }
 import ./gateway { Config }
-import ./sensor { first_hello, is_cookie, is_welcome, second_hello }
+import ./sensor { ack, first_hello, is_cookie, is_welcome, reading, second_hello }
 import ./sessions { Limits }
 
 const config = Config {
@@ -33,6 +35,7 @@ shared port Honest = Diary { note_cookie, note_echo, note_welcome }
 with fake_net,
   Udp = fake_net.FakeUdp {},
   Stdout = system.FakeStdout.new(),
+  Reader = Screen {},
   Honest = Diary {},
   SharedGateway = Gateway.new(config, Clock.monotonic())
 
@@ -221,4 +224,160 @@ test "a reply that's stuck doesn't hold up the next sensor" {
     next.shake_hands()
     expect session_owners() == Set.of([next.endpoint])
   }))
+}
+
+// What has reached the output's reader, and the highest ack that each session's sensor has seen.
+type Screen { bytes: List<u8> = [], writes: Int = 0, acks: Map<Text, u64> = Map() }
+
+fn Screen.show(edit self, bytes: [u8]) { @bytes.extend(bytes) }
+
+fn Screen.count_write(edit self) -> Int {
+  @writes += 1
+  @writes
+}
+
+fn Screen.note_ack(edit self, ack: [u8]) {
+  edit highest = @acks.get_or_insert(codec.hex(ack[4..20]), 0)
+  highest = max(highest, ack.be64(20) else panic("not an ack"))
+}
+
+shared port Reader = Screen { show, count_write, note_ack }
+
+// Of every three lines, it takes one in two parts, one at once, and has no room for one.
+data SlowOutput {}
+
+SlowOutput is system.Stdout {
+  forward write, flush
+
+  fn write_unbuffered(self, data: [u8], _more_ms: Int) -> Stdout.write_unbuffered {
+    match Reader.count_write() % 3 {
+      0 => return :canceled
+      1 => {
+        Reader.show(data[..10])
+        _ = tasks.uncanceled(forever, () => tasks.sleep(300ms))
+        Reader.show(data[10..])
+      }
+      else => Reader.show(data)
+    }
+
+    :done
+  }
+}
+
+data Written is json.Json { session: Text, number: u64, data: Text }
+
+// Each sensor's reading n has the data n.
+fn lines_are_in_order_and_cover_the_acks() -> Bool {
+  var last = Map<Text, u64>()
+  bytes = Reader.bytes
+  for line in bytes[..bytes.find_last('\n') else 0].split('\n') {
+    if line.is_empty() { continue }
+    written = json.try_decode<Written>(line.utf8_lossy()) else return false
+    expected = (last.get(written.session) else 0) + 1
+    if written.number != expected or written.data != codec.hex("{expected}") { return false }
+    last[written.session] = expected
+  }
+
+  Reader.acks.all((session, number) => number <= (last.get(session) else 0))
+}
+
+fn Client.open_session(self) -> List<u8> {
+  @send(first_hello())
+  @send(second_hello(@receive()))
+  @receive()
+}
+
+// Sends readings 1 to `last`, and goes on from each ack, until they're delivered or it runs out of
+// tries. Returns the highest ack.
+fn Client.deliver(self, welcome: [u8], last: u64, tries: Int) -> u64 {
+  var acked = u64(0)
+  for _ in 0..tries {
+    if acked == last { break }
+    @send(reading(welcome, acked + 1, "{acked + 1}"))
+    reply = @receive()
+    number = reply.be64(20) else continue
+    expect reply == ack(welcome, number)
+    Reader.note_ack(reply)
+    if number <= acked { _ = tasks.sleep(100ms) }
+    acked = max(acked, number)
+  }
+
+  acked
+}
+
+test "whatever fails, the lines are whole and in order, and no ack is ahead of them"
+    with Stdout = SlowOutput {} {
+  sensors = [Client("192.0.2.1"), Client("192.0.2.2")]
+  thief = Client("192.0.2.1")
+  sim.always(lines_are_in_order_and_cover_the_acks, () => with_server(() => {
+    welcomes = sensors.map(sensor => sensor.open_session())
+    expect is_welcome(thief.open_session())
+    fake_net.Network.set_faults(fake_net.Faults {
+      losses_per_1000: 100,
+      duplicates_per_1000: 200,
+      max_datagram_delay_ms: 80,
+    })
+
+    simulate(() => {
+      _ = tasks.all(
+        () => tasks.map_index(2, i => sensors[i].deliver(welcomes[i], last: 2, tries: 4)),
+        () => for number in u64(1)..=2 {
+          thief.send(reading(welcomes[0], number, "stolen"))
+          expect thief.receive().is_empty()
+        },
+      )
+    })
+
+    // An output that fails ends the server, with a last report.
+    if Stdout.write_unbuffered returned :failed(_) {
+      expect SharedGateway.reported.readings_delivered == Reader.bytes.count(byte => byte == '\n')
+      expect SharedGateway.reported.sessions_created == 3
+      return
+    }
+
+    // Otherwise, once the network is well, the rest arrive.
+    fake_net.Network.set_faults(fake_net.no_faults)
+    sim.set_max_delay(0ms)
+    expect tasks.map_index(2, i => sensors[i].deliver(welcomes[i], last: 3, tries: 50)) == [3, 3]
+    expect Reader.bytes.count(byte => byte == '\n') == 6
+    expect SharedGateway.counts.readings_delivered == 6
+  }))
+}
+
+test "while a line is stuck, everyone is answered, and it's delivered once it's whole"
+    with Stdout = SlowOutput {} {
+  sim.set_max_delay(0ms)
+  ann = Client("192.0.2.1")
+  bo = Client("192.0.2.2")
+  with_server(() => {
+    ann_welcome = ann.open_session()
+    for data in ["1", "something else"] {
+      ann.send(reading(ann_welcome, 1, data))
+      expect ann.receive() == ack(ann_welcome, 0)
+    }
+
+    bo_welcome = bo.open_session()
+    bo.send(reading(bo_welcome, 1, "1"))
+    expect bo.receive() == ack(bo_welcome, 0) and Reader.bytes.size == 10
+
+    _ = tasks.sleep(1s)
+    ann.send(reading(ann_welcome, 0, ""))
+    expect ann.receive() == ack(ann_welcome, 1)
+  })
+
+  expect json.decode<Written>(Reader.bytes).data == "31"
+  expect SharedGateway.counts.readings_delivered == 1
+    and SharedGateway.counts.readings_deferred == 2
+}
+
+test "a server that's told to stop finishes the line that it has begun"
+    with Stdout = SlowOutput {} {
+  sim.set_max_delay(0ms)
+  ann = Client("192.0.2.1")
+  with_server(() => {
+    ann.send(reading(ann.open_session(), 1, "1"))
+    expect not ann.receive().is_empty() and Reader.bytes.size == 10
+  })
+
+  expect Reader.bytes.ends_with("}\n") and SharedGateway.reported.readings_delivered == 1
 }
