@@ -56,7 +56,27 @@ pub type Gateway {
 
   // Only a packet creates or renews a session, and `answer` says which packets do.
   claim every method except [answer, reply_to, take_reading] {
-    every owner, session in @sessions.live { (old @sessions.live).get(owner) == session }
+    every owner, session in @sessions.live {
+      (old @sessions.live).get(owner) is some(earlier)
+        and earlier.id == session.id
+        and earlier.last_seen == session.last_seen
+    }
+  }
+
+  // A session's readings start at 1, and only the end of a line moves it on. A handshake doesn't.
+  claim every method except [end_line] {
+    every owner, session in @sessions.live {
+      if (old self).has_session(owner, @issuer.bucket) {
+        (old @sessions.live).get(owner)?.last_delivered == session.last_delivered
+      } else {
+        session.last_delivered == 0
+      }
+    }
+  }
+
+  // Only a packet makes a line due, and no timer or report disturbs one.
+  claim every method except [answer, reply_to, take_reading, begin_line, end_line] {
+    @line == old @line
   }
 
   // The buckets never move or go back, so an expired cookie stays expired.
@@ -66,12 +86,17 @@ pub type Gateway {
 
 pub fn Gateway.new(config: Config, now: MonotonicTime) -> Gateway {
   claim result.config == config and result.started == now and result.issuer.bucket == 0
-  claim result.sessions.live.is_empty()
+  claim result.sessions.live.is_empty() and result.line is :idle
   claim result.counts == Counts {
     hellos: 0,
     cookies_issued: 0,
     sessions_created: 0,
     replies_unsent: 0,
+    check_ins: 0,
+    readings_delivered: 0,
+    readings_repeated: 0,
+    readings_early: 0,
+    readings_deferred: 0,
     rejections: Map(),
   }
 
@@ -156,6 +181,21 @@ spec fn is_hello(packet: [u8], kind: u8) -> Bool {
   packet.size == 20 and packet.starts_with(['S', 'G', 1, kind])
 }
 
+spec fn is_reading(packet: [u8]) -> Bool {
+  28 <= packet.size <= 28 + 1024 and packet.starts_with(['S', 'G', 1, 5])
+}
+
+spec fn has_id(packet: [u8], id: SessionId) -> Bool {
+  packet.be64(4) == id.high and packet.be64(12) == id.low
+}
+
+spec fn is_ack_of(reply: [u8], session: sessions.Session) -> Bool {
+  reply.size == 28
+    and reply.starts_with(['S', 'G', 1, 6])
+    and has_id(reply, session.id)
+    and reply.be64(20) == session.last_delivered
+}
+
 // Whether the packet is a second hello, with a cookie that's valid for this sender.
 spec fn Gateway.is_valid_echo(self, sender: Sender, packet: [u8]) -> Bool {
   is_hello(packet, kind: 3)
@@ -166,6 +206,10 @@ spec fn Gateway.is_valid_echo(self, sender: Sender, packet: [u8]) -> Bool {
 
 // The reason that README.md gives for a packet, if it was rejected.
 spec fn Gateway.reason_to_reject(self, sender: Sender, packet: [u8]) -> Rejection {
+  if is_reading(packet) {
+    return if @sessions.live.has(sender) { :wrong_id } else { :no_session }
+  }
+
   if not is_hello(packet, kind: 3) { return :malformed }
   bucket = packet.be64(4) else return :malformed
   if bucket > @issuer.bucket { return :future_bucket }
@@ -180,6 +224,26 @@ spec fn Gateway.has_session(self, sender: Sender, bucket: Bucket) -> Bool {
     and bucket <= session.last_seen + @config.limits.idle_buckets
 }
 
+// Whether the packet is a reading with the id of the sender's own session, which is still live.
+spec fn Gateway.is_own_reading(self, sender: Sender, packet: [u8], bucket: Bucket) -> Bool {
+  is_reading(packet)
+    and @has_session(sender, bucket)
+    and @sessions.live.get(sender) is some(session)
+    and has_id(packet, session.id)
+}
+
+spec type Row = unfit | check_in | repeated | early | next
+
+// The row of README.md's table of readings that a packet fits.
+spec fn Gateway.row_of(self, sender: Sender, packet: [u8], bucket: Bucket) -> Row {
+  if not @is_own_reading(sender, packet, bucket) { return :unfit }
+  session = @sessions.live.get(sender) else return :unfit
+  number = packet.be64(20) else return :unfit
+  if packet.size == 28 { return :check_in }
+  if number == session.last_delivered + 1 { return :next }
+  if number > session.last_delivered { :early } else { :repeated }
+}
+
 spec fn one_if(condition: Bool) -> Int {
   if condition { 1 } else { 0 }
 }
@@ -189,10 +253,11 @@ pub fn Gateway.answer(edit self, sender: Sender, packet: [u8], now: MonotonicTim
   // A cookie is judged by the bucket that `now` is in.
   claim @issuer.bucket == max(old @issuer.bucket, @bucket_at(now))
 
-  // No session is created or renewed, except the sender's own, by a valid cookie.
+  // No session is created or renewed, except the sender's own, by a valid cookie or its reading.
   claim every owner, session in @sessions.live {
     (old @sessions.live).get(owner) == session
       or (owner == sender and @is_valid_echo(sender, packet))
+      or (owner == sender and (old self).is_own_reading(sender, packet, @issuer.bucket))
   }
 
   // Nobody is welcomed without a valid cookie and a session.
@@ -231,12 +296,44 @@ pub fn Gateway.answer(edit self, sender: Sender, packet: [u8], now: MonotonicTim
       and @issuer.accepts(sender, Cookie { bucket: @issuer.bucket, tag })
   }
 
-  // Only those two get a reply, so two servers can't be set to answer each other.
-  claim if result is not none { is_hello(packet, kind: 1) or @is_valid_echo(sender, packet) }
-  claim if result is some(:reply(reply)) { reply.size <= packet.size }
+  // A session's own reading always renews it, and is acked with its last delivered number.
+  claim if (old self).is_own_reading(sender, packet, @issuer.bucket) {
+    @sessions.live.get(sender) is some(session)
+      and session.last_seen == @issuer.bucket
+      and match result {
+        some(:reply(reply)) => is_ack_of(reply, session)
+        some(:ack_later(id)) => id == session.id
+        none => false
+      }
+  }
 
-  // Without a valid cookie, a packet changes nothing but the counts and what its time changes.
-  claim if not @is_valid_echo(sender, packet) {
+  // A line falls due exactly if the reading is next and no other is under way. It has the packet's
+  // own sender, id, number and data.
+  claim if (old self).row_of(sender, packet, @issuer.bucket) is :next and (old @line) is :idle {
+    result is some(:ack_later(_))
+      and @line is :due(delivery)
+      and delivery.sender == sender
+      and has_id(packet, delivery.session)
+      and packet.be64(20) == delivery.number
+      and delivery.data == packet[28..]
+  } else {
+    result is not some(:ack_later(_)) and @line == old @line
+  }
+
+  // Only those three get a reply, so two servers can't be set to answer each other.
+  claim if result is not none {
+    is_hello(packet, kind: 1)
+      or @is_valid_echo(sender, packet)
+      or (old self).is_own_reading(sender, packet, @issuer.bucket)
+  }
+
+  claim if result is some(:reply(reply)) { reply.size <= packet.size }
+  claim if result is some(:ack_later(_)) { 28 <= packet.size }
+
+  // Without a valid cookie or its sender's id, a packet changes nothing but the counts and what its
+  // time changes.
+  claim if not @is_valid_echo(sender, packet)
+      and not (old self).is_own_reading(sender, packet, @issuer.bucket) {
     identical(self, Gateway { ..(old self), issuer: @issuer, sessions: @sessions, counts: @counts })
       and if @issuer.bucket == old @issuer.bucket {
         identical(@issuer, old @issuer) and identical(@sessions, old @sessions)
@@ -259,12 +356,26 @@ pub fn Gateway.answer(edit self, sender: Sender, packet: [u8], now: MonotonicTim
         + one_if(result is none and reason == @reason_to_reject(sender, packet))
   }
 
+  // A reading whose line is due is counted by `end_line`.
+  claim {
+    row = (old self).row_of(sender, packet, @issuer.bucket)
+    @counts.check_ins == old @counts.check_ins + one_if(row is :check_in)
+      and @counts.readings_repeated == old @counts.readings_repeated + one_if(row is :repeated)
+      and @counts.readings_early == old @counts.readings_early + one_if(row is :early)
+      and @counts.readings_deferred
+        == old @counts.readings_deferred + one_if(row is :next and (old @line) is not :idle)
+  }
+
   // Nothing else is noted among the counts, such as who the sender was.
   claim @counts == Counts {
     ..(old @counts),
     hellos: @counts.hellos,
     cookies_issued: @counts.cookies_issued,
     sessions_created: @counts.sessions_created,
+    check_ins: @counts.check_ins,
+    readings_repeated: @counts.readings_repeated,
+    readings_early: @counts.readings_early,
+    readings_deferred: @counts.readings_deferred,
     rejections: @counts.rejections,
   }
 
@@ -277,6 +388,14 @@ pub fn Gateway.answer(edit self, sender: Sender, packet: [u8], now: MonotonicTim
 
 // Returns the reading whose line is due, if there is one. The caller has to call `end_line`.
 pub fn Gateway.begin_line(edit self) -> Delivery? {
+  // A line is handed out once, as it was.
+  claim match old @line {
+    :due(delivery) => result == delivery and @line == :writing(delivery)
+    :idle | :writing(_) => result is none and @line == old @line
+  }
+
+  claim @counts == old @counts
+
   :due(delivery) = copy @line else return none
   @line = :writing(delivery)
   delivery
@@ -286,6 +405,30 @@ pub fn Gateway.is_writing(self) -> Bool { @line is :writing(_) }
 
 // Takes in what became of the line that was begun. Unless it was written, its reading is forgotten.
 pub fn Gateway.end_line(edit self, outcome: Outcome) {
+  // A session moves on exactly if its own line has been written, and then to that line's number.
+  claim every owner, earlier in old @sessions.live {
+    @sessions.live.get(owner) is some(session)
+      and if outcome is :written
+          and (old @line) is :writing(delivery)
+          and delivery.sender == owner
+          and delivery.session == earlier.id {
+            session.last_delivered == delivery.number
+          } else {
+            session.last_delivered == earlier.last_delivered
+          }
+  }
+
+  claim if (old @line) is :writing(_) {
+    @line is :idle
+      and @counts == Counts {
+        ..(old @counts),
+        readings_delivered: old @counts.readings_delivered + one_if(outcome is :written),
+        readings_deferred: old @counts.readings_deferred + one_if(outcome is :no_room),
+      }
+  } else {
+    identical(self, old self)
+  }
+
   :writing(delivery) = @line else return
   match outcome {
     :written => {
@@ -301,6 +444,12 @@ pub fn Gateway.end_line(edit self, outcome: Outcome) {
 
 // Returns the session's ack as it stands, or none if that session has ended.
 pub fn Gateway.ack(self, sender: Sender, id: SessionId) -> List<u8>? {
+  claim if @sessions.live.get(sender) is some(session) and session.id == id {
+    result is some(reply) and is_ack_of(reply, session)
+  } else {
+    result is none
+  }
+
   session = try @sessions.live.get(sender)
   if session.id != id { return none }
   wire.encode_reply(:ack(id, session.last_delivered))

@@ -16,7 +16,13 @@ import ./sessions { Limits, SessionCount }
 claim never uses network except [net.listen_udp, LocalPort, serve.answer_next_datagram]
 claim never uses SharedGateway.answer except [serve.answer_next_datagram]
 
-// While it serves, only the reports and the changes of secret write to the log.
+// Those of `write_due_line` cover all of the output but --help, and all that the gateway hears of
+// it.
+claim never uses Stdout except [serve.write_due_line, cli.read, cli.report]
+claim never uses SharedGateway.begin_line except [serve.write_due_line]
+claim never uses SharedGateway.end_line except [serve.write_due_line]
+
+// Between its start and its end, only the reports and the changes of secret write to the log.
 claim never uses Log except [
   Gateway.report,
   cookies.Issuer.advance,

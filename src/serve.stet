@@ -75,8 +75,12 @@ fn answer_next_datagram(socket: net.Socket, edit packet: List<u8>) -> Bool {
   claim before Udp.reply(_, to, bytes) {
     last Udp.receive returned :ok(_, peer)
       and to == peer
-      and last SharedGateway.answer returned some(:reply(reply))
-      and bytes == reply
+      and last SharedGateway.answer returned some(answer)
+      and match answer {
+        :reply(reply) => bytes == reply
+        :ack_later(id) =>
+          last SharedGateway.ack(sender_of(peer), id) returned some(ack) and bytes == ack
+      }
   }
 
   // Each happens once at most, and neither is skipped.
@@ -84,7 +88,9 @@ fn answer_next_datagram(socket: net.Socket, edit packet: List<u8>) -> Bool {
   claim Udp.receive.calls.size == 1
   claim never uses network except [Udp.receive, Udp.reply]
   claim after Udp.receive(_) returned :ok(_, _) { SharedGateway.answer called }
-  claim after SharedGateway.answer(_) returned some(_) { Udp.reply called }
+  claim after SharedGateway.answer(_) returned some(:reply(_)) { Udp.reply called }
+  claim after SharedGateway.answer(_) returned some(:ack_later(_)) { ack_after_line called }
+  claim after ack_after_line(_) returned some(_) { Udp.reply called }
 
   // A flood can't fill the log.
   claim never uses Log except [SharedGateway.answer]
@@ -126,18 +132,54 @@ fn answer_datagrams(socket: net.Socket) {
   while answer_next_datagram(socket, edit packet) {}
 }
 
-// Writes each line that's due. Returns why the output failed, or none if it's canceled. This has a
-// task of its own so that datagrams are still answered while a line is stuck.
-fn write_lines() -> FsError? {
-  while line_is_due.wait_for_item(() => SharedGateway.begin_line()) is :ok(delivery) {
-    outcome =
-      output.write_line(delivery.line(Clock.now()), when_stuck: () => line_was_tried.wake_all())
-    SharedGateway.end_line(outcome)
-    if outcome is :failed(reason) { return reason }
-    line_was_tried.wake_all()
+// Writes the line that's due, if there is one. Returns why the output failed, if it did.
+fn write_due_line() -> FsError? {
+  // What's written is the line of the reading that the gateway handed out, once at most.
+  claim before Stdout.write_unbuffered(bytes, _) {
+    last SharedGateway.begin_line returned some(delivery)
+      and last Clock.now returned arrived
+      and bytes == delivery.line(arrived).bytes
   }
 
+  claim SharedGateway.begin_line.calls.size == 1 and Stdout.write_unbuffered.calls.size <= 1
+  claim never uses Stdout except [Stdout.write_unbuffered]
+
+  // The gateway always learns what happened. So no ack covers a line that isn't all written, and no
+  // line is written again once any of it has been.
+  claim after SharedGateway.begin_line returned some(_) { SharedGateway.end_line called }
+  claim before SharedGateway.end_line(outcome) {
+    last Stdout.write_unbuffered returned answer
+      and (outcome is :written) == (answer is :done)
+      and (outcome is :no_room) == (answer is :canceled | :timed_out)
+  }
+
+  // The server stops if the output has failed, and not because it's full.
+  claim (result is not none)
+    == any Stdout.write_unbuffered(_) returned answer {
+      answer is not :done | :canceled | :timed_out
+    }
+
+  delivery = SharedGateway.begin_line() else return none
+  outcome =
+    output.write_line(delivery.line(Clock.now()), when_stuck: () => line_was_tried.wake_all())
+  SharedGateway.end_line(outcome)
+  if outcome is :failed(reason) { return reason }
+  line_was_tried.wake_all()
   none
+}
+
+// This has a task of its own, so that datagrams are still answered while a line is stuck. Returns
+// why the output failed, or none if it's canceled.
+fn write_lines() -> FsError? {
+  claim last write_due_line returned result
+  claim before write_due_line() {
+    every write_due_line() returned failure { failure is none }
+  }
+
+  loop {
+    if write_due_line() is some(reason) { return reason }
+    if line_is_due.wait() is not :woke { return none }
+  }
 }
 
 // Keeps the schedule while no datagrams arrive. `answer` doesn't rely on this being on time.
@@ -174,7 +216,7 @@ pub type Ending = canceled | socket_failed | output_failed
 
 pub fn run(socket: net.Socket, report_interval: Duration) -> Ending {
   claim before SharedGateway.report(time) { Clock.monotonic returned time }
-  claim never uses Stdout except [write_lines]
+  claim never uses Stdout except [write_due_line]
 
   // Nothing that arrives can crash the server. That leaves out a count that passes 2^56, and the
   // library code that turns a log line into JSON, which gets nothing of a sender's.

@@ -117,6 +117,23 @@ pub fn Sessions.admit(edit self, verified: Verified, bucket: Bucket) -> SessionI
 
 // Renews the sender's session if it has this id, and returns its last delivered reading's number.
 pub fn Sessions.renew(edit self, sender: Sender, id: SessionId, bucket: Bucket) -> u64 {
+  claim match (old @live).get(sender) {
+    none => fails Rejection.no_session
+    some(session) => if session.id != id {
+      fails Rejection.wrong_id
+    } else {
+      succeeds
+        and result == session.last_delivered
+        and @live.get(sender) == Session { ..session, last_seen: bucket }
+    }
+  }
+
+  claim every other: Sender {
+    other == sender or @live.get(other) == (old @live).get(other)
+  }
+
+  claim if fails { identical(self, old self) }
+
   edit session = @live.get(sender) else fail Rejection.no_session
   if session.id != id { fail Rejection.wrong_id }
   session.last_seen = bucket
