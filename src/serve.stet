@@ -218,6 +218,10 @@ pub fn run(socket: net.Socket, report_interval: Duration) -> Ending {
   claim before SharedGateway.report(time) { Clock.monotonic returned time }
   claim never uses Stdout except [write_due_line]
 
+  // It only quits once it has stopped answering, which no datagram can bring about.
+  claim never uses tasks.Exit except [finish_line_or_quit]
+  claim before finish_line_or_quit() { answer_datagrams returned _ }
+
   // Nothing that arrives can crash the server. That leaves out a count that passes 2^56, and the
   // library code that turns a log line into JSON, which gets nothing of a sender's.
   claim never panics except [counts.add_one, system.begin_json_record, "deep recursion"]
