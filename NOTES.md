@@ -3,9 +3,9 @@
 ## Open questions about the spec
 - **What if the output takes only part of a line?** A pipe on Linux never does, but a terminal or a
   TCP socket can. The line can't be taken back, so here it's finished when the reader reads again,
-  and the reading then counts as delivered. Meanwhile it gets a prompt ack that doesn't cover it, and
-  other next readings are deferred. If the server is told to stop and the line isn't finished within
-  a second, it logs that and exits with 1, since its output ends in part of a line.
+  and the reading then counts as delivered. Meanwhile it gets a prompt ack that doesn't cover it,
+  and other next readings are deferred. If the server is told to stop and the line isn't finished
+  within a second, it logs that and exits with 1, since its output ends in part of a line.
 
 ## Rules that must always hold
 1. Nobody gets a session without echoing a valid cookie, and no other packet makes the server
@@ -35,10 +35,10 @@
   accept each other's cookies.
 - The log names no sender, since the address on a rejected packet may be forged. It shows no
   session's id and no reading's data.
-- A sender that can't be answered, such as one with port 0, is judged and counted like any other. Its
-  cookie counts as issued, and as unsent.
-- A reply that the socket can't take within 10 ms is dropped. Its cookie, session or reading still
-  counts.
+- A sender that can't be answered, such as one with port 0, is judged and counted like any other.
+  Its cookie counts as issued, and as unsent.
+- A reply that isn't sent within 10 ms is dropped, be it that the socket is full or that the server
+  was paused. Its cookie, session or reading still counts.
 - The server doesn't wait for room in its output. Each next reading tries it afresh.
 - A reader that has closed its end is noticed at the next line, and not before.
 - A reading that arrives just as the server is told to stop may get no ack.

@@ -1,37 +1,72 @@
 # Sensor gateway
 
-A UDP server that keeps nothing for a sender until it has echoed a cookie, so a flood from forged
-addresses can't fill its memory with half-open sessions.
+A UDP server that takes readings from sensors, and writes each one once, as a line of JSON. It keeps
+nothing for a sender until it has echoed a cookie, so a flood from forged addresses can't fill its
+memory with half-open sessions.
 
     stet build
-    tmp/main --listen 127.0.0.1:9000
+    tmp/main --listen 127.0.0.1:9000 >> readings.jsonl
 
-To shake hands with it and print the session's id:
+To send it a reading, with retries:
 
     python3 - <<'END'
-    import socket
+    import socket, time
     sensor = socket.socket(type=socket.SOCK_DGRAM)
     sensor.connect(("127.0.0.1", 9000))
-    sensor.send(b"SG\x01\x01" + bytes(16))
-    cookie = sensor.recv(20)[4:]
-    sensor.send(b"SG\x01\x03" + cookie)
-    print(sensor.recv(20)[4:].hex())
+    sensor.settimeout(1)
+
+    def ask(kind, body, wanted):
+        """Returns the rest of the first reply that starts as wanted, after three tries at most."""
+        for _ in range(3):
+            sensor.send(b"SG\x01" + bytes([kind]) + body)
+            try:
+                while not (reply := sensor.recv(28)).startswith(b"SG\x01" + wanted):
+                    pass
+                return reply[3 + len(wanted):]
+            except OSError:
+                time.sleep(0.1)
+        raise TimeoutError
+
+    def ack_of(session, number, data):
+        ack = ask(5, session + number.to_bytes(8, "big") + data, b"\x06" + session)
+        return int.from_bytes(ack, "big")
+
+    session = None
+    while True:
+        try:
+            welcome = ask(3, ask(1, bytes(16), b"\x02"), b"\x04")
+            last = ack_of(welcome, 0, b"")  # Check in, to learn where to go on.
+            if welcome != session:  # In the same session, a retry has to keep its number.
+                session, number = welcome, last + 1
+            while ack_of(session, number, b"21.5") < number:
+                time.sleep(0.1)  # The output has no room.
+            break
+        except OSError:  # The session may have ended, so shake hands again.
+            time.sleep(1)
+    print(f"delivered reading {number} of session {session.hex()}")
     END
 
 | Option | Default | Meaning |
 |-|-|-|
-| `--listen HOST:PORT` | required | Where sensors send their hellos |
+| `--listen HOST:PORT` | required | Where sensors send their packets |
 | `--bucket TIME` | 30s | The length of a time bucket, at least 1s |
 | `--buckets-per-secret N` | 20 | How many buckets pass before the secret changes |
-| `--idle-buckets N` | 20 | How many whole buckets a session lasts with no handshake |
-| `--max-sessions N` | 1000000 | The most live sessions. A million take about 110 MB |
+| `--idle-buckets N` | 20 | How many whole buckets a session lasts with no handshake or reading |
+| `--max-sessions N` | 1000000 | The most live sessions. A million take about 120 MB |
 | `--max-per-network N` | 10000 | The most for one IPv4 address or IPv6 /64 |
 | `--report-every TIME` | 10s | How often the counts are logged, at least 1s |
 
 SIGTERM or Ctrl-C stops it. It exits with 2 for a bad option, and with 1 for any other failure.
 
+**Listen on one exact address** if you can. On `0.0.0.0`, `[::]` or `:PORT`, Stet's runtime keeps a
+record of recent senders, forged ones too, so that it can reply from the address that each wrote to.
+
+**The quotas have limits.** With the defaults, 100 real networks (IPv4 addresses or IPv6 /64s) can
+fill the table, and then no new sensor gets in. All link-local senders share one quota.
+
 ## The protocol
-Every packet is 20 bytes: `SG`, the version 1, a byte for its kind, and a body of 16 bytes.
+Every packet has `SG`, the version 1, a byte for its kind, and a body. In the handshake, each body
+is 16 bytes.
 
 | Kind | From | Body |
 |-|-|-|
@@ -39,28 +74,69 @@ Every packet is 20 bytes: `SG`, the version 1, a byte for its kind, and a body o
 | 2, cookie | server | The bucket's number and the tag, each 8 bytes and big-endian |
 | 3, second hello | sensor | The cookie's body, unchanged |
 | 4, welcome | server | The session's id, which is random |
+| 5, reading | sensor | The session's id, a big-endian number of 8 bytes, and 0 to 1,024 bytes of data |
+| 6, ack | server | The session's id, and the number of its last delivered reading, or 0 |
 
 The tag is SipHash-2-4 of the bucket and the sender's address and port, under a secret that's only
 ever in the server's memory. A cookie is valid in its own bucket and the next.
 
 A rejected packet gets no reply, so a sensor that hears nothing starts again with a first hello. To
-keep its session, it repeats the handshake from the same address and port, and gets the same id.
+keep its session, it sends a reading, or repeats the handshake from the same address and port, and
+gets the same id.
+
+### Readings
+A reading from a live session's own address and port, with its id, renews that session, gets one ack
+and adds to one count.
+
+| The reading, by the first row that fits | Delivered | Count |
+|-|-|-|
+| Has no data, so it's a check-in | no | `check_ins` |
+| Its number is at most the last delivered | no | `readings_repeated` |
+| It skips a number | no, and not kept | `readings_early` |
+| Is next, but the output has no room | no, and not kept | `readings_deferred` |
+| Is next | yes, before its ack | `readings_delivered` |
+
+Each new session's readings start at 1. A repeated handshake doesn't reset that, so a sensor checks
+in after each welcome to learn where to go on. It sends the same reading again until an ack covers
+it.
+
+- **Readings aren't encrypted or signed.** Anyone who can see a sensor's packets can read them, and
+  can forge its readings and acks.
+- **An ack doesn't mean that the line is on disk,** only that standard output has taken it.
+- **A reading that's resent in a new session may appear twice,** if its first ack was lost.
 
 ## What operators see
-The log is JSON lines on standard error:
+Each delivered reading is one line on standard output, and the server writes nothing else there:
+
+    {"time":"2027-01-07T12:00:00.123Z","from":"127.0.0.1:5001","session":"…","number":1,"data":"32312e35"}
+
+`time` is when it arrived, in UTC. `session` and `data` are lowercase hex. An IPv6 sender is
+`[::1]:5001`, a link-local one adds its interface's number, as in `[fe80::1%2]:5001`, and an IPv4
+sender is always shown as IPv4.
+
+If the output's reader falls behind, readings are deferred until it reads again, and everyone is
+still answered. If it closes its end, or a write fails, that reading gets no ack and no count, and
+the server exits with 1. A write that fails, as on a full disk, may leave part of a line. A terminal
+or a TCP socket may also take part of one for a while, which NOTES.md covers.
+
+The log is JSON lines on standard error. Don't send it to the output's reader, since a log that
+nobody reads can hold the server up for seconds. It names no sender, and shows no id or data.
 - `listening`, at the start, has the `address`, with the port that was picked if you gave 0.
 - `counts`, at each report and at shutdown, has `live_sessions` and these totals since the start:
-  `hellos` (first and second), `cookies_issued`, `sessions_created`, `replies_unsent`, and
-  `rejected_REASON` for each reason.
+  `hellos` (first and second), `cookies_issued`, `sessions_created`, `replies_unsent`, the five
+  counts of readings, and `rejected_REASON` for each reason.
 - `rejected` is a warning with a `reason`, and how many `packets` had it since the last report.
 - `secret rotated` has the `bucket` in which the secret changed.
+- `output failed` is an error with a `reason`, just before the last counts.
 
 | Reason | Meaning |
 |-|-|
-| `malformed` | The packet isn't a hello |
+| `malformed` | The packet is neither a hello nor a reading, or has the wrong size |
 | `future_bucket`, `expired_bucket` | The cookie's bucket is neither the current one nor the one before |
 | `wrong_tag` | The cookie wasn't issued to this sender in that bucket |
 | `server_full`, `network_full` | The cookie is valid, but a new session would pass a limit |
+| `no_session` | The reading's address and port have no live session |
+| `wrong_id` | Their session has another id |
 
 ## What's proved, and what's only tested
 Proved, for every sender, packet and time:
@@ -68,29 +144,38 @@ Proved, for every sender, packet and time:
   over that bucket and the sender's address, port and network interface. The bucket is the number of
   whole `--bucket` lengths since the start, and never goes back. A first hello always gets a valid
   cookie, which stays valid through the next bucket even if the secret changes.
-- **Sessions.** A session is created or renewed only for the sender of a valid cookie, who is
-  welcomed unless there's no room for a new session. It keeps its id until it has been idle for
-  `--idle-buckets` whole buckets, and then ends, so a replay gets the same session. Any other packet
-  adds nothing to the gateway's state but counts.
+- **Sessions.** A session is created only for the sender of a valid cookie, who is welcomed unless
+  there's no room for a new session. It keeps its id until it has been idle for `--idle-buckets`
+  whole buckets, and then ends, so a replay gets the same session. It's renewed only by a valid
+  cookie, or by a reading from its own address and port with its id. Any other packet adds nothing
+  to the gateway's state but counts, and no other reading gets an ack or a line.
+- **Readings.** A reading is passed to the output exactly if it has data, its number is one more
+  than its session's last delivered, and no other line is under way. It's passed on once, with the
+  packet's own sender, id, number and data. The last delivered number starts at 0, and changes only
+  when standard output has taken all of that session's line, and then to that line's number. Every
+  ack holds that number, so none covers a line that hasn't been written. Nothing else goes to
+  standard output, apart from the text of `--help`. The line's text is only tested.
 - **Limits.** The sessions never pass either limit. Two senders share a quota exactly if they have
   the same IPv4 address or IPv6 /64, and a network with no sessions is forgotten.
 - **The secret.** Its key is 16 random bytes from the system. It's replaced as each multiple of
   `--buckets-per-secret` is reached, and only then. A reply holds only its header and either a
-  bucket and a tag, or an id that's drawn separately. The code that writes the log's lines is given
-  only the counts and the bucket of a rotation.
+  bucket and a tag, or an id that's drawn separately, which in an ack has a reading's number. The
+  gateway gives the log only the counts and the bucket of a rotation.
 - **The socket.** Each datagram that's received is judged as it came, with its own sender and a time
   that's read after it arrived. It gets at most one reply, which goes to that sender and is no
   larger than the datagram. Nothing else is sent, and no datagram adds a line of its own to the log.
-- **Staying up.** No datagram can crash or stop the server, whatever it holds and whoever it claims
-  to be from.
-- **The counts** of hellos, cookies, sessions and rejections by reason are exact.
+- **Staying up.** No datagram can crash the server, or stop one whose output works, whatever it
+  holds and whoever it claims to be from. A full output doesn't count as one that has failed.
+- **The counts** of hellos, cookies, sessions, readings and rejections by reason are exact.
 
 Where the proofs stop:
 - That nobody can forge a tag, or work out the secret from tags, rests on SipHash and the system's
   random numbers. Nothing is proved about how long a reply takes. The compiler lets only
   src/secrets.stet read the secret.
-- They take the sender and the time as Stet's runtime reports them, and don't cover its memory. On a
-  socket that listens on every interface, it remembers recent senders (see NOTES.md).
+- They take the sender, the time and what became of a write as Stet's runtime reports them, and
+  don't cover its memory, such as its record of recent senders.
+- They tell a sensor's sessions apart by their ids, so they rely on two random ids never being
+  equal.
 - That nothing crashes leaves out running out of memory, and Stet's code for writing a log line.
 - They say that a reply is handed to the socket, and not that it arrives.
 
@@ -100,16 +185,23 @@ Only tested:
 - That each option reaches its rule, the defaults and the exit codes.
 - The text of the log's lines, and that it's the same whatever the secrets are. The count of unsent
   replies.
+- The text of a reading's line. No test sends one from a real link-local address.
+- That a next reading's line is tried at once and its ack follows, unless the output fails. That a
+  full output holds nobody up, and that SIGTERM works then. test/readings.py checks those on real
+  pipes, files and terminals.
 - That the timers wake on time, so that an idle server rotates its secret and reports.
 - That on an IPv6 socket, an IPv4 sender is seen as IPv4, and so has a quota of its own.
   test/quotas.py checks that on real sockets.
 - That the real runtime copes with senders such as `[::]:0`. test/odd_senders.py forges them, and is
   skipped if it may not open a raw socket. No test finishes a handshake from a link-local address.
 - The tasks working together. A simulation with thieves, forgers and a faulty network checks at
-  every step that only the addresses and ports which echoed valid cookies have sessions.
+  every step that only the addresses and ports which echoed valid cookies have sessions. Another,
+  with a slow output, checks that the lines are whole and in order, and that no ack is ahead of
+  them.
 - Memory. test/flood.py checks that 100,000 forgers don't make the built server grow when it listens
   on one address, and then opens a million sessions.
 
 ## The code
 Start at src/gateway.stet, which says what each datagram does. It uses wire.stet for the packets,
-cookies.stet, sessions.stet and counts.stet. serve.stet connects it to the socket and the clock.
+cookies.stet, sessions.stet and counts.stet. serve.stet connects it to the socket, the clock and the
+output. deliveries.stet formats a reading's line, and output.stet writes it without waiting.

@@ -34,7 +34,7 @@ claim never uses Log except [
 
 // A UDP gateway that keeps nothing for a sensor until it has echoed a cookie.
 data Options is cli.Cli {
-  listen: net.Address,                     // where sensors send their hellos
+  listen: net.Address,                     // where sensors send their packets
   bucket: Interval = 30s,                  // the length of a time bucket
   buckets_per_secret: BucketCount = 20,    // how many buckets pass before the secret changes
   idle_buckets: BucketCount = 20,          // how many buckets an idle session lasts

@@ -186,7 +186,8 @@ test "a cookie doesn't outlast a restart" {
   })
 }
 
-const no_readings = `"check_ins":0,"readings_delivered":0,"readings_repeated":0,"readings_early":0,"readings_deferred":0,`
+const no_readings = `"check_ins":0,"readings_delivered":0,"readings_repeated":0,`
+  + `"readings_early":0,"readings_deferred":0,`
 
 test "operators see the totals, and one warning for each reason since the last report" {
   with_server(["--report-every", "2m", "--max-sessions", "1"], () => {
