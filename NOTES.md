@@ -1,11 +1,17 @@
 # Notes
 
 ## Open questions about the spec
-- **What if the output takes only part of a line?** A pipe on Linux never does, but a terminal or a
-  TCP socket can. The line can't be taken back, so here it's finished when the reader reads again,
-  and the reading then counts as delivered. Meanwhile it gets a prompt ack that doesn't cover it,
-  and other next readings are deferred. If the server is told to stop and the line isn't finished
-  within a second, it logs that and exits with 1, since its output ends in part of a line.
+- **What should a cookie do if it's echoed again after its session's goodbye?** It's valid for up to
+  two buckets, and a sensor that comes back to the same port in the same bucket is given the very
+  same one, so the server can't tell that from a replay. The ticket would have it open a new
+  session, but rule 3 says that it still works and rule 4 that it never gets a second. So here it
+  reopens the old session, with its id and its last delivered number, as if the goodbye had been
+  lost. That needs room under both limits, and doesn't add to `sessions_created`. Another goodbye
+  ends it again, and is counted again. A later bucket's cookie opens a new session. To refuse the
+  old cookie instead would bend rule 3, and shut such a sensor out until the next bucket.
+- **Should there be a limit on the ended sessions that are remembered for that?** Each is kept until
+  its cookies expire, which is two buckets at most. The ticket frees its place under both limits and
+  gives no other, so only the rate of real handshakes bounds them. Forgers can't add any.
 
 ## Rules that must always hold
 1. Nobody gets a session without echoing a valid cookie, and no other packet makes the server
@@ -23,6 +29,8 @@
    sent, and none is repeated or skipped. No ack covers a reading whose line hasn't been written.
 9. Only a live session's own address and port, with its id, can deliver a reading, get an ack or
    renew it by a reading. Anyone else's reading changes only the counts.
+10. Only a live session's own address and port, with its id, can end it by a goodbye, and that ends
+    no other session. Anyone else's goodbye changes only the counts.
 
 ## Other rules
 - A session belongs to an address and port, so a sensor whose port changes gets a new session. A
@@ -40,5 +48,10 @@
 - A reply that isn't sent within 10 ms is dropped, be it that the socket is full or that the server
   was paused. Its cookie, session or reading still counts.
 - The server doesn't wait for room in its output. Each next reading tries it afresh.
+- If the output takes only part of a line, as a terminal or a TCP socket can, the line is finished
+  when the reader reads again, and its reading then counts as delivered, even if its sensor has said
+  goodbye. Meanwhile it gets a prompt ack that doesn't cover it, and other next readings are
+  deferred. If the server is told to stop and the line isn't finished within a second, it logs that
+  and exits with 1.
 - A reader that has closed its end is noticed at the next line, and not before.
 - A reading that arrives just as the server is told to stop may get no ack.
