@@ -14,7 +14,7 @@ pub data Sender { address: Addr, port: u16, zone: u32 = 0 }
 pub data Cookie { bucket: Bucket, tag: u64 }
 
 // Shows that `sender` has just echoed a valid cookie, so it can receive at that address.
-pub check Verified { pub sender: Sender }
+pub check Verified { pub sender: Sender, pub cookie_bucket: Bucket }
 
 pub type BucketCount = u32 where it >= 1, "has to be at least 1"
 
@@ -108,7 +108,9 @@ pub fn Issuer.issue(self, sender: Sender) -> Cookie {
 
 pub fn Issuer.verify(self, sender: Sender, cookie: Cookie) -> Verified {
   claim succeeds == @accepts(sender, cookie)
-  claim if succeeds { result.sender == sender }
+  claim if succeeds {
+    result.sender == sender and result.cookie_bucket == cookie.bucket
+  }
 
   if cookie.bucket > @bucket { fail Rejection.future_bucket }
   if @bucket - cookie.bucket > 1 { fail Rejection.expired_bucket }
@@ -117,5 +119,5 @@ pub fn Issuer.verify(self, sender: Sender, cookie: Cookie) -> Verified {
 
   // A tag is compared as one word, so the time that takes doesn't say how much of it was right.
   if cookie.tag != secret.tag(tagged_message(sender, cookie.bucket)) { fail Rejection.wrong_tag }
-  Verified { sender }
+  Verified { sender, cookie_bucket: cookie.bucket }
 }

@@ -143,7 +143,7 @@ fn Gateway.reply_to(edit self, sender: Sender, packet: [u8]) -> Answer {
     :second_hello(cookie) => {
       add_one(edit @counts.hellos)
       verified = @issuer.verify(sender, cookie)
-      is_new = not @sessions.live.has(sender)
+      is_new = not @sessions.live.has(sender) and @sessions.to_reopen(verified) is none
       id = @sessions.admit(verified, @issuer.bucket)
       if is_new { add_one(edit @counts.sessions_created) }
       :reply(wire.encode_reply(:welcome(id)))

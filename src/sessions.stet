@@ -21,14 +21,19 @@ fn SessionId.random() -> SessionId {
 pub data Session {
   id: SessionId,
   last_seen: Bucket,
+  newest_cookie: Bucket,    // the bucket of the newest cookie that was accepted for it
   last_delivered: u64 = 0,  // the number of its last reading whose line has been written
+}
+
+fn Session.has_valid_cookie(self, bucket: Bucket) -> Bool {
+  bucket <= @newest_cookie or bucket - @newest_cookie == 1
 }
 
 pub type SessionCount = Int where it >= 1, "has to be at least 1"
 
 pub data Limits {
-  // This is at least 1, so a session outlasts any cookie that was accepted for it. If it didn't, a
-  // replay of that cookie could open a second session.
+  // This is at least 1, so an idle session outlasts any cookie that was accepted for it. If it
+  // didn't, a replay of that cookie could open a second session.
   idle_buckets: BucketCount,
   max_sessions: SessionCount,
   max_per_network: SessionCount,
@@ -61,6 +66,10 @@ pub type Sessions {
   pub readonly limits: Limits,
   pub readonly live: Map<Sender, Session> = Map(),
   count_by_network: Map<Addr, Int> = Map(),
+
+  // A session that's ended early is kept until its cookies expire, so that a replay of one can't
+  // open a second session. It takes no place under the limits.
+  pub readonly ended: Map<Sender, Session> = Map(),
 }
   claim @live.size <= @limits.max_sessions
   claim every network: Addr {
@@ -77,12 +86,19 @@ pub spec fn Sessions.has_room_for(self, sender: Sender) -> Bool {
   @live.size < @limits.max_sessions and neighbors < @limits.max_per_network
 }
 
-// Returns the id of the sender's session, which is created if it has none. A newcomer never
-// displaces a session.
+// Returns the ended session that this cookie would reopen. Only a newer cookie opens a new one.
+pub fn Sessions.to_reopen(self, verified: Verified) -> Session? {
+  session = try @ended.get(verified.sender)
+  if verified.cookie_bucket <= session.newest_cookie { session } else { none }
+}
+
+// Returns the id of the sender's session, which is reopened or created if it has none. A newcomer
+// never displaces a session.
 pub fn Sessions.admit(edit self, verified: Verified, bucket: Bucket) -> SessionId {
   claim if succeeds {
     last_delivered = (old @live).get(verified.sender)?.last_delivered else 0
-    @live.get(verified.sender) == Session { id: result, last_seen: bucket, last_delivered }
+    @live.get(verified.sender) is some(session)
+      and session == Session { ..session, id: result, last_seen: bucket, last_delivered }
   }
 
   claim if (old @live).get(verified.sender) is some(session) { succeeds and result == session.id }
@@ -100,6 +116,7 @@ pub fn Sessions.admit(edit self, verified: Verified, bucket: Bucket) -> SessionI
 
   if edit @live.get(verified.sender) is some(session) {
     session.last_seen = bucket
+    session.newest_cookie = max(session.newest_cookie, verified.cookie_bucket)
     return session.id
   }
 
@@ -109,10 +126,19 @@ pub fn Sessions.admit(edit self, verified: Verified, bucket: Bucket) -> SessionI
     fail Rejection.network_full
   }
 
-  id = SessionId.random()
+  session = match @to_reopen(verified) {
+    some(earlier) => Session { ..earlier, last_seen: bucket }
+    none => Session {
+      id: SessionId.random(),
+      last_seen: bucket,
+      newest_cookie: verified.cookie_bucket,
+    }
+  }
+
+  @ended.swap_remove(verified.sender)
   @count_by_network.increment(network)
-  @live[verified.sender] = Session { id, last_seen: bucket }
-  id
+  @live[verified.sender] = session
+  session.id
 }
 
 // Renews the sender's session if it has this id, and returns its last delivered reading's number.
@@ -140,19 +166,38 @@ pub fn Sessions.renew(edit self, sender: Sender, id: SessionId, bucket: Bucket) 
   session.last_delivered
 }
 
+// Ends the sender's session if it has this id, and frees its place under both limits.
+pub fn Sessions.end(edit self, sender: Sender, id: SessionId, bucket: Bucket) {
+  session = copy @live.get(sender) else fail Rejection.no_session
+  if session.id != id { fail Rejection.wrong_id }
+
+  network = network_of(sender)
+  @count_by_network[network] -= 1
+  if @count_by_network[network] == 0 { @count_by_network.swap_remove(network) }
+  @live.swap_remove(sender)
+  if session.has_valid_cookie(bucket) { @ended[sender] = session }
+}
+
 // Notes that a reading's line has been written. Its session may have ended while that went on.
 pub fn Sessions.note_delivery(edit self, sender: Sender, id: SessionId, number: u64) {
   if edit @live.get(sender) is some(session) and session.id == id {
     session.last_delivered = number
   }
+
+  if edit @ended.get(sender) is some(session) and session.id == id {
+    session.last_delivered = number
+  }
 }
 
-// Ends the sessions that have been idle for `idle_buckets` whole buckets, as `bucket` begins.
+// Ends the sessions that have been idle for `idle_buckets` whole buckets, as `bucket` begins, and
+// forgets the ended ones whose cookies have expired.
 pub fn Sessions.expire(edit self, bucket: Bucket) {
   claim every sender, session in @live { (old @live).get(sender) == session }
   claim every sender, session in old @live {
     @live.has(sender) == (bucket <= session.last_seen + @limits.idle_buckets)
   }
+
+  @ended.retain((_, session) => session.has_valid_cookie(bucket))
 
   idle_buckets = u64(@limits.idle_buckets)
   if bucket <= idle_buckets { return }

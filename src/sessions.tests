@@ -1,10 +1,14 @@
 import ./cookies { Issuer }
 
+fn echo_of(sender: Sender, cookie_bucket: Bucket) -> Verified {
+  var issuer = Issuer.new(buckets_per_secret: 100)
+  if cookie_bucket > 0 { issuer.advance(cookie_bucket) }
+  issuer.verify(sender, issuer.issue(sender)) catch _ { panic("the cookie is fresh") }
+}
+
 // Returns why the sender gets no session, or none if it gets one.
 fn Sessions.refusal_of(edit self, sender: Sender, bucket: Bucket = 0) -> Rejection? {
-  issuer = Issuer.new(buckets_per_secret: 1)
-  verified = issuer.verify(sender, issuer.issue(sender)) catch _ { panic("the cookie is fresh") }
-  _ = @admit(verified, bucket) catch e { return e }
+  _ = @admit(echo_of(sender, bucket), bucket) catch e { return e }
   none
 }
 
@@ -66,4 +70,38 @@ test "every bit of an IPv4 address or an IPv6 /64 tells networks apart, and noth
       expect share_a_quota(sender, Sender { ..sender, address: :v6(prefix, host ^ bit) })
     }
   }
+}
+
+const ann = Sender { address: :v4(1), port: 1 }
+const bo = Sender { address: :v4(1), port: 2 }
+
+test "a session that's ended early is remembered only while one of its cookies is valid" {
+  var sessions = Sessions.new(Limits { ..limits, idle_buckets: 20 })
+  ann_id = sessions.admit(echo_of(ann, 0), 0)
+  bo_id = sessions.admit(echo_of(bo, 0), 0)
+  sessions.end(ann, ann_id, 0)
+  sessions.expire(1)
+  expect sessions.ended.keys() == [ann] and sessions.live.keys() == [bo]
+
+  sessions.expire(2)
+  sessions.end(bo, bo_id, 2)
+  expect sessions.live.is_empty() and sessions.count_by_network.is_empty()
+  expect sessions.ended.is_empty()
+}
+
+test "an ended session is reopened by its own cookies, and replaced by a newer one" {
+  var sessions = Sessions.new(limits)
+  first = sessions.admit(echo_of(ann, 0), 0)
+  expect sessions.admit(echo_of(ann, 1), 1) == first
+  expect sessions.admit(echo_of(ann, 0), 1) == first
+  sessions.end(ann, first, 1)
+  sessions.note_delivery(ann, first, 1)
+  expect sessions.admit(echo_of(ann, each(u64(0), 1)), 1) == first
+  expect sessions.renew(ann, first, 1) == 1
+
+  sessions.end(ann, first, 1)
+  sessions.expire(2)
+  second = sessions.admit(echo_of(ann, 2), 2)
+  expect second != first and sessions.renew(ann, second, 2) == 0 and sessions.ended.is_empty()
+  expect sessions.admit(echo_of(ann, 1), 2) == second
 }
