@@ -14,6 +14,7 @@ pub data Counts {
   readings_repeated: Size = 0,
   readings_early: Size = 0,
   readings_deferred: Size = 0,
+  goodbyes: Size = 0,  // those that ended a session
   rejections: Map<Rejection, Size> = Map(),
 }
 
@@ -35,6 +36,7 @@ pub fn Counts.report(self, earlier: Counts, live_sessions: Int) {
     ("readings_repeated", @readings_repeated),
     ("readings_early", @readings_early),
     ("readings_deferred", @readings_deferred),
+    ("goodbyes", @goodbyes),
   ]
 
   for reason in Rejection.all {

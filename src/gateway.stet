@@ -15,7 +15,8 @@ pub data Config { bucket_length: Interval, buckets_per_secret: BucketCount, limi
 type Line = idle | due(Delivery) | writing(Delivery)
 
 // With `ack_later`, the reading's line is due. Its ack comes from `ack`, once that has been tried.
-pub type Answer = reply(List<u8>) | ack_later(SessionId)
+// A goodbye that's accepted gets `no_reply`.
+pub type Answer = reply(List<u8>) | ack_later(SessionId) | no_reply
 
 pub type Gateway {
   config: Config,
@@ -97,6 +98,7 @@ pub fn Gateway.new(config: Config, now: MonotonicTime) -> Gateway {
     readings_repeated: 0,
     readings_early: 0,
     readings_deferred: 0,
+    goodbyes: 0,
     rejections: Map(),
   }
 
@@ -149,6 +151,11 @@ fn Gateway.reply_to(edit self, sender: Sender, packet: [u8]) -> Answer {
       :reply(wire.encode_reply(:welcome(id)))
     }
     :reading(reading) => @take_reading(sender, reading)
+    :goodbye(id) => {
+      @sessions.end(sender, id, @issuer.bucket)
+      add_one(edit @counts.goodbyes)
+      :no_reply
+    }
   }
 }
 
@@ -303,7 +310,7 @@ pub fn Gateway.answer(edit self, sender: Sender, packet: [u8], now: MonotonicTim
       and match result {
         some(:reply(reply)) => is_ack_of(reply, session)
         some(:ack_later(id)) => id == session.id
-        none => false
+        some(:no_reply) | none => false
       }
   }
 

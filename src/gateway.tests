@@ -109,6 +109,7 @@ fn Trial.send_reading(edit self, who: Who, packet: [u8], room: Room) -> (List<u8
 
   match answer {
     none => (none, due)
+    some(:no_reply) => panic("a reading was taken for a goodbye")
     some(:reply(bytes)) => (bytes, due)
     some(:ack_later(id)) => (@gateway.ack(who.sender(), id), due)
   }

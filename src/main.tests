@@ -7,7 +7,9 @@ import server/scenarios {
 import sim
 import system
 import time
-import ./sensor { ack, bucket_of, first_hello, is_cookie, is_welcome, reading, second_hello }
+import ./sensor {
+  ack, bucket_of, first_hello, goodbye, is_cookie, is_welcome, reading, second_hello,
+}
 
 with scenarios
 
@@ -187,7 +189,7 @@ test "a cookie doesn't outlast a restart" {
 }
 
 const no_readings = `"check_ins":0,"readings_delivered":0,"readings_repeated":0,`
-  + `"readings_early":0,"readings_deferred":0,`
+  + `"readings_early":0,"readings_deferred":0,"goodbyes":0,`
 
 test "operators see the totals, and one warning for each reason since the last report" {
   with_server(["--report-every", "2m", "--max-sessions", "1"], () => {
@@ -458,7 +460,7 @@ test "each reading is written once and in order, and only for its session's own 
       `"warn","msg":"rejected","reason":"wrong_id","packets":1}`,
       `"info","msg":"counts","hellos":6,"cookies_issued":3,"sessions_created":2,"live_sessions":2,`
         + `"replies_unsent":0,"check_ins":2,"readings_delivered":4,"readings_repeated":2,`
-        + `"readings_early":2,"readings_deferred":0,"rejected_malformed":3,`
+        + `"readings_early":2,"readings_deferred":0,"goodbyes":0,"rejected_malformed":3,`
         + `"rejected_future_bucket":0,"rejected_expired_bucket":0,"rejected_wrong_tag":0,`
         + `"rejected_server_full":0,"rejected_network_full":0,"rejected_no_session":1,`
         + `"rejected_wrong_id":1}`,
@@ -532,5 +534,124 @@ test "if the output fails, the reading gets no ack and no count, and the server 
     expect counts.contains(
       `"readings_delivered":1,"readings_repeated":0,"readings_early":0,"readings_deferred":0,`
     )
+  })
+}
+
+test "a goodbye ends its own session at once and in silence, and nobody else's" {
+  with_delivering_server(() => {
+    since = checkpoint()
+    ann = shake_hands("ann")
+    expect send("ann", reading(ann, 1, "21.5")) == ack(ann, 1)
+    expect send("ann", goodbye(ann)).is_empty()
+    expect send("ann", reading(ann, 2, "b")).is_empty()
+    expect send("ann", goodbye(ann)).is_empty()
+
+    bo = shake_hands("bo")
+    expect send("ann", goodbye(bo)).is_empty()
+    expect send("bo", goodbye(ann)).is_empty()
+    expect send("bo", goodbye(bo)[..19]).is_empty()
+    expect send("bo", concat([goodbye(bo), [0]])).is_empty()
+    expect send("bo", reading(bo, 0, "")) == ack(bo, 0)
+
+    send_sigterm()
+    expect since.exit_codes() == [0]
+    expect lines_since(since) == [line_of(ann_port, ann, 1, "32312e35")]
+    expect log_since(since) == [
+      `"warn","msg":"rejected","reason":"malformed","packets":2}`,
+      `"warn","msg":"rejected","reason":"no_session","packets":3}`,
+      `"warn","msg":"rejected","reason":"wrong_id","packets":1}`,
+      `"info","msg":"counts","hellos":4,"cookies_issued":2,"sessions_created":2,"live_sessions":1,`
+        + `"replies_unsent":0,"check_ins":1,"readings_delivered":1,"readings_repeated":0,`
+        + `"readings_early":0,"readings_deferred":0,"goodbyes":1,"rejected_malformed":2,`
+        + `"rejected_future_bucket":0,"rejected_expired_bucket":0,"rejected_wrong_tag":0,`
+        + `"rejected_server_full":0,"rejected_network_full":0,"rejected_no_session":3,`
+        + `"rejected_wrong_id":1}`,
+    ]
+  })
+}
+
+test "a goodbye frees its place under both limits, and its old cookie can't take that back" {
+  (flag, reason) = each(("--max-sessions", "server_full"), ("--max-per-network", "network_full"))
+  with_server([flag, "1"], () => {
+    since = checkpoint()
+    echo = fetch_echo("ann")
+    ann = send("ann", echo)
+    expect shake_hands("bo").is_empty()
+    expect send("ann", goodbye(ann)).is_empty()
+    expect is_welcome(shake_hands("bo"))
+    expect send("ann", echo).is_empty()
+
+    send_sigterm()
+    expect since.was_logged("\"rejected_{reason}\":2,") and since.was_logged(`"live_sessions":1,`)
+  })
+}
+
+test "a sensor that comes back after its goodbye is a newcomer" {
+  with_delivering_server(["--bucket", "1s"], () => {
+    since = checkpoint()
+    first = shake_hands("ann")
+    for number in u64(1)..=2 {
+      expect send("ann", reading(first, number, "a")) == ack(first, number)
+    }
+
+    expect send("ann", goodbye(first)).is_empty()
+
+    wait(each(1s, 3s))
+    second = shake_hands("ann")
+    expect second != first and send("ann", reading(second, 0, "")) == ack(second, 0)
+    expect send("ann", goodbye(first)).is_empty()
+    expect send("ann", reading(second, 1, "b")) == ack(second, 1)
+
+    send_sigterm()
+    expect since.was_logged(`"goodbyes":1,`) and since.was_logged(`"rejected_wrong_id":1}`)
+  })
+}
+
+test "a goodbye with the wrong id doesn't renew a session, and a late one finds none" {
+  with_server(["--bucket", "1s", "--idle-buckets", "2"], () => {
+    since = checkpoint()
+    ann = shake_hands("ann")
+    var damaged = goodbye(ann)
+    damaged[19] ^= 1
+    wait(2s)
+    expect send("ann", damaged).is_empty()
+    wait(1s)
+    expect send("ann", goodbye(ann)).is_empty()
+
+    send_sigterm()
+    expect since.was_logged(`"goodbyes":0,`) and since.was_logged(`"live_sessions":0,`)
+    expect since.was_logged(`"rejected_no_session":1,"rejected_wrong_id":1}`)
+  })
+}
+
+test "a cookie that's replayed after a goodbye gets the same session, and no line is repeated" {
+  with_delivering_server(["--buckets-per-secret", "1"], () => {
+    since = checkpoint()
+    echo = fetch_echo("ann")
+    ann = send("ann", echo)
+    for pause in [0s, 30s, 30s] {
+      expect send("ann", echo) == ann
+      expect send("ann", reading(ann, 1, "a")) == ack(ann, 1)
+      expect send("ann", goodbye(ann)).is_empty()
+      wait(pause)
+    }
+
+    expect send("ann", echo).is_empty()
+    send_sigterm()
+    expect lines_since(since) == [line_of(ann_port, ann, 1, "61")]
+    expect since.was_logged(`"sessions_created":1,"live_sessions":0,`)
+    expect since.was_logged(`"goodbyes":3,`) and since.was_logged(`"rejected_expired_bucket":1,`)
+  })
+}
+
+test "a cookie that hasn't been used opens a new session, even in the goodbye's own bucket" {
+  with_delivering_server(() => {
+    first = shake_hands("ann")
+    wait(30s)
+    echo = fetch_echo("ann")
+    expect send("ann", reading(first, 1, "a")) == ack(first, 1)
+    expect send("ann", goodbye(first)).is_empty()
+    second = send("ann", echo)
+    expect second != first and send("ann", reading(second, 0, "")) == ack(second, 0)
   })
 }

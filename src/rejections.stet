@@ -1,10 +1,10 @@
 // Why a packet gets no reply. Operators see these names in the log.
 pub type Rejection =
-  | malformed       // It's neither a hello nor a reading.
+  | malformed       // It's not a hello, a reading or a goodbye.
   | future_bucket   // Its cookie's bucket hasn't begun.
   | expired_bucket  // Its cookie's bucket is older than the previous one.
   | wrong_tag       // Its cookie wasn't issued to this sender in that bucket.
   | server_full     // Its cookie is valid, but there's no room for another session.
   | network_full    // Its cookie is valid, but its sender's network has used its quota.
-  | no_session      // It's a reading, and its sender has no live session.
-  | wrong_id        // It's a reading, and its sender's session has another id.
+  | no_session      // It's a reading or a goodbye, and its sender has no live session.
+  | wrong_id        // It's a reading or a goodbye, and its sender's session has another id.

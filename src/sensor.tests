@@ -18,3 +18,5 @@ pub fn reading(welcome: [u8], number: u64, data: [u8]) -> List<u8> {
 pub fn ack(welcome: [u8], number: u64) -> List<u8> {
   concat(["SG", [1, 6], welcome[4..], number.be_bytes()])
 }
+
+pub fn goodbye(welcome: [u8]) -> List<u8> { concat(["SG", [1, 7], welcome[4..]]) }
