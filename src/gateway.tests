@@ -1,6 +1,6 @@
 // Compares the gateway with a model that's written from the rules. The model has no secret: it
 // simply remembers every cookie that was handed out.
-import ./sensor { ack, first_hello, is_cookie, is_welcome, reading, second_hello }
+import ./sensor { ack, first_hello, goodbye, is_cookie, is_welcome, reading, second_hello }
 
 // Ann, Bo and Cy share an address.
 table Who | address: u32 | port: u16 {
@@ -40,9 +40,18 @@ type Step =
   | report(Who, Numbered, data: List<u8>, Room)
   | report_with_id(Who, Age, Room)  // 0 is the latest id that anyone was given.
   | finish_line
+  | leave(Who)
+  | leave_with_id(Who, Age)
 
 data GivenCookie { owner: Who, bucket: Int, echo: List<u8> }
-data ModelSession { owner: Who, welcome: List<u8>, last_seen: Int, delivered: u64 = 0 }
+
+data ModelSession {
+  owner: Who,
+  welcome: List<u8>,
+  last_seen: Int,
+  cookie_buckets: List<Int>,
+  delivered: u64 = 0,
+}
 
 type Trial {
   gateway: Gateway,
@@ -50,8 +59,10 @@ type Trial {
   seconds: Int = 0,
   given: List<GivenCookie> = [],
   sessions: List<ModelSession> = [],
+  departed: List<ModelSession> = [],  // those that said goodbye, however long ago
   welcomes: Set<List<u8>> = Set(),
-  stuck: List<u8>? = none,  // the welcome of the session whose line is partly written
+  accepted: Set<List<u8>> = Set(),  // the second hellos that have been welcomed
+  stuck: List<u8>? = none,          // the welcome of the session whose line is partly written
   tally: Map<Text, Int> = Map(),
 }
 
@@ -84,18 +95,55 @@ fn Trial.hello(edit self, who: Who) -> List<u8> {
 fn Trial.echo(edit self, who: Who, echo: [u8]) {
   reply = @send(who, echo)
   bucket = @bucket()
-  is_valid = @given.any(it => it.owner == who and it.echo == echo and bucket - it.bucket <= 1)
+  given = copy @given.first_where(
+    it => it.owner == who and it.echo == echo and bucket - it.bucket <= 1
+  ) else {
+    expect reply is none
+    return
+  }
+
+  // Whatever has happened since, a cookie that was accepted never gets a session that's new.
+  if reply is some(welcome) {
+    expect @welcomes.has(welcome) or not @accepted.has(echo)
+    @accepted.add(echo)
+  }
+
   neighbors = @sessions.count(session => session.owner.address == who.address)
-  if is_valid and @sessions.find_where(session => session.owner == who) is some(at) {
+  if @sessions.find_where(session => session.owner == who) is some(at) {
     expect reply == @sessions[at].welcome
     @sessions[at].last_seen = bucket
-  } else if is_valid and @sessions.size < 3 and neighbors < 2 {
+    @sessions[at].cookie_buckets.push(given.bucket)
+  } else if @sessions.size == 3 or neighbors == 2 {
+    expect reply is none
+  } else if @departed.find_last_where(session => session.owner == who) is some(at)
+      and @departed[at].cookie_buckets.any(used => used >= given.bucket) {
+    session = @departed.remove(at)
+    expect reply == session.welcome
+    @sessions.push(ModelSession { ..session, last_seen: bucket })
+  } else {
     welcome = reply else panic("a valid cookie got no reply")
     expect is_welcome(welcome) and not @welcomes.has(welcome)
     @welcomes.add(welcome)
-    @sessions.push(ModelSession { owner: who, welcome, last_seen: bucket })
+    @sessions.push(ModelSession {
+      owner: who,
+      welcome,
+      last_seen: bucket,
+      cookie_buckets: [given.bucket],
+    })
+  }
+}
+
+fn Trial.leave(edit self, who: Who, welcome: [u8]) {
+  @expire()
+  answer = @gateway.answer(who.sender(), goodbye(welcome), @started + 1s * @seconds)
+  found = @sessions.find_where(session => session.owner == who)
+  if found is some(at) and @sessions[at].welcome == welcome {
+    expect answer is some(:no_reply)
+    @departed.push(@sessions.remove(at))
+    @tally.increment("goodbye")
   } else {
-    expect reply is none
+    expect answer is none
+    @tally.increment(if found is none { "no_session" } else { "wrong_id" })
   }
 }
 
@@ -170,6 +218,10 @@ fn Trial.note_delivery(edit self, welcome: [u8]) {
   for edit session in @sessions {
     if session.welcome == welcome { session.delivered += 1 }
   }
+
+  for edit session in @departed {
+    if session.welcome == welcome { session.delivered += 1 }
+  }
 }
 
 fn Trial.cookie(self, age: Age) -> GivenCookie? { copy try @given.get(@given.size - 1 - age) }
@@ -192,6 +244,8 @@ fn Trial.take_step(edit self, step: Step) {
         _ = @hello(who)
       } else if packet.size >= 28 and packet.starts_with(['S', 'G', 1, 5]) {
         @report(who, packet[..20], :next, packet[28..], :plenty)
+      } else if packet.size == 20 and packet.starts_with(['S', 'G', 1, 7]) {
+        @leave(who, packet)
       } else {
         @echo(who, packet)
       }
@@ -210,6 +264,15 @@ fn Trial.take_step(edit self, step: Step) {
       welcome = @stuck.take() else return
       @gateway.end_line(:written)
       @note_delivery(welcome)
+    }
+    :leave(who) => {
+      if not @sessions.any(session => session.owner == who) { @echo(who, @hello(who)) }
+      own = copy @sessions.first_where(session => session.owner == who) else return
+      @leave(who, own.welcome)
+    }
+    :leave_with_id(who, age) => {
+      welcomes = @welcomes.keys()
+      @leave(who, welcomes.get(welcomes.size - 1 - age) else return)
     }
   }
 }
@@ -236,6 +299,7 @@ test "the gateway agrees with a model that remembers every cookie" (steps: List<
       ("early", counts.readings_early),
       ("deferred", counts.readings_deferred),
       ("delivered", counts.readings_delivered),
+      ("goodbye", counts.goodbyes),
       ("no_session", counts.rejected(:no_session)),
       ("wrong_id", counts.rejected(:wrong_id)),
     ] {
@@ -257,6 +321,17 @@ test "a line that outlasts its session counts for nothing in the sensor's next o
   ]
   for step in steps { trial.take_step(step) }
   expect trial.gateway.counts.sessions_created == 2 and trial.gateway.counts.readings_delivered == 2
+  expect trial.gateway.sessions.live.get(Who.ann.sender())?.last_delivered == 1
+}
+
+test "a line that's stuck at a goodbye is finished and counted, and is never written again" {
+  started = Clock.monotonic()
+  var trial = Trial { gateway: Gateway.new(config, started), started }
+  trial.take_step(:report(:ann, :next, ['a'], :partial))
+  trial.take_step(:leave(:ann))
+  steps: List<Step> = [:finish_line, :replay(0)]
+  for step in if each(false, true) { steps.reversed() } else { steps } { trial.take_step(step) }
+  expect trial.gateway.counts.sessions_created == 1 and trial.gateway.counts.readings_delivered == 1
   expect trial.gateway.sessions.live.get(Who.ann.sender())?.last_delivered == 1
 }
 
