@@ -6,7 +6,7 @@ import json
 import sim
 import sockets { Datagrams }
 import ./gateway { Config }
-import ./sensor { ack, first_hello, is_cookie, is_welcome, reading, second_hello }
+import ./sensor { ack, first_hello, goodbye, is_cookie, is_welcome, reading, second_hello }
 import ./sessions { Limits }
 
 const config = Config {
@@ -380,4 +380,75 @@ test "a server that's told to stop finishes the line that it has begun"
   })
 
   expect Reader.bytes.ends_with("}\n") and SharedGateway.reported.readings_delivered == 1
+}
+
+test "a line that's stuck is still finished and counted if its sensor says goodbye"
+    with Stdout = SlowOutput {} {
+  sim.set_max_delay(0ms)
+  ann = Client("192.0.2.1")
+  with_server(() => {
+    welcome = ann.open_session()
+    ann.send(reading(welcome, 1, "1"))
+    expect ann.receive() == ack(welcome, 0)
+    ann.send(goodbye(welcome))
+    expect ann.receive().is_empty() and session_owners().is_empty() and Reader.bytes.size == 10
+    expect ann.receive().is_empty() and session_owners().is_empty()
+  })
+
+  expect json.decode<Written>(Reader.bytes).data == "31"
+  expect SharedGateway.reported.readings_delivered == 1 and SharedGateway.reported.goodbyes == 1
+}
+
+// Each of the three has echoed one cookie, and the first never says goodbye.
+fn no_session_is_stolen_or_doubled(stayer: Endpoint) -> Bool {
+  session_owners().has(stayer) and SharedGateway.counts.sessions_created == 3
+}
+
+test "however goodbyes and replays cross, no session is doubled, and none ends but its sender's" {
+  stayer = Client("192.0.2.1")
+  leavers = [Client("192.0.2.1"), Client("192.0.2.2")]
+  with_server(() => {
+    kept = stayer.open_session()
+    echoes = leavers.map(leaver => {
+      leaver.send(first_hello())
+      second_hello(leaver.receive())
+    })
+
+    welcomes = tasks.map_index(2, i => {
+      leavers[i].send(echoes[i])
+      leavers[i].receive()
+    })
+
+    fake_net.Network.set_faults(fake_net.Faults {
+      losses_per_1000: 100,
+      duplicates_per_1000: 200,
+      max_datagram_delay_ms: 80,
+    })
+
+    sim.always(
+      () => no_session_is_stolen_or_doubled(stayer.endpoint),
+      () => simulate(() => {
+        _ = tasks.all(
+          () => tasks.map_index(2, i => {
+            for packet in [goodbye(kept), goodbye(welcomes[i]), echoes[i], goodbye(welcomes[i])] {
+              leavers[i].send(packet)
+              reply = leavers[i].receive()
+              expect reply.is_empty() or reply == welcomes[i]
+            }
+          }),
+          () => for welcome in welcomes {
+            stayer.send(goodbye(welcome))
+            expect stayer.receive().is_empty()
+          },
+        )
+      }),
+    )
+
+    // Once the network is well and the cookies have expired, nothing is left of those who leave.
+    fake_net.Network.set_faults(fake_net.no_faults)
+    _ = tasks.sleep(2s)
+    for i in 0..2 { leavers[i].send(goodbye(welcomes[i])) }
+    _ = tasks.sleep(1s)
+    expect session_owners() == Set.of([stayer.endpoint]) and SharedGateway.sessions.ended.is_empty()
+  })
 }
