@@ -12,14 +12,15 @@ import time
 
 FORGERS = 100_000
 MAX_SESSIONS = 1_000_000  # the server's default
+LEAVERS = 100_000
 BATCH = 100  # few enough datagrams at once that no buffer drops one
 SERVER = ("127.0.0.1", int(os.environ["PORT"]))
 FIRST_HELLO = b"SG\x01\x01" + bytes(16)
 
 
-def sender(number):
+def sender(number, port=0):
     sock = socket.socket(socket.AF_INET, socket.SOCK_DGRAM)
-    sock.bind((socket.inet_ntoa((0x7F010000 + number).to_bytes(4, "big")), 0))
+    sock.bind((socket.inet_ntoa((0x7F010000 + number).to_bytes(4, "big")), port))
     sock.settimeout(10)
     return sock
 
@@ -74,18 +75,30 @@ def attack(server):
     assert growth < 512
 
     # With the sensor's own session, the table fills just before the last sender.
-    started, ids, filled = time.monotonic(), set(session), 0
+    started, ports, ids = time.monotonic(), [], []
     for socks in batches(MAX_SESSIONS):
-        filled += len(socks)
-        if filled < MAX_SESSIONS:
-            ids.update(shake_hands(socks))
+        ports += [sock.getsockname()[1] for sock in socks]
+        if len(ports) < MAX_SESSIONS:
+            ids += shake_hands(socks)
         else:
-            ids.update(shake_hands(socks[:-1]))
+            ids += shake_hands(socks[:-1])
             socks[-1].sendto(fetch_echoes(socks[-1:])[0], SERVER)
-    assert len(ids) == MAX_SESSIONS
+    assert len(set(ids + session)) == MAX_SESSIONS
     assert shake_hands([sensor]) == session
     size = resident_kb(server) // 1024
     print(f"{MAX_SESSIONS} sessions: {time.monotonic() - started:.0f} s, {size} MB")
+    assert size < 400
+
+    # Some say goodbye. Nothing answers that, so the sensor's first hellos set the pace.
+    started = time.monotonic()
+    for number, (port, session_id) in enumerate(zip(ports, ids[:LEAVERS])):
+        with sender(number, port) as sock:
+            sock.sendto(b"SG\x01\x07" + session_id, SERVER)
+        if number % BATCH == 0:
+            fetch_echoes([sensor])
+    assert shake_hands([sensor]) == session
+    size = resident_kb(server) // 1024
+    print(f"{LEAVERS} goodbyes: {time.monotonic() - started:.0f} s, {size} MB")
     assert size < 400
 
 
@@ -110,9 +123,11 @@ def main():
     assert len(lines) < 200, "a flood mustn't fill the log"
     counts = [line for line in lines if line["msg"] == "counts"][-1]
     expected = {
-        "hellos": 2 * (4 + FORGERS + MAX_SESSIONS),
-        "cookies_issued": 4 + FORGERS + MAX_SESSIONS,
-        "live_sessions": MAX_SESSIONS,
+        "hellos": 2 * (5 + FORGERS + MAX_SESSIONS) + LEAVERS // BATCH,
+        "cookies_issued": 5 + FORGERS + MAX_SESSIONS + LEAVERS // BATCH,
+        "sessions_created": MAX_SESSIONS,
+        "goodbyes": LEAVERS,
+        "live_sessions": MAX_SESSIONS - LEAVERS,
         "rejected_malformed": 2,
         "rejected_wrong_tag": FORGERS,
         "rejected_server_full": 1,

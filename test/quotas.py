@@ -73,6 +73,17 @@ def one_address_gets_the_default_quota():
     assert counts["live_sessions"] == MAX_PER_NETWORK and counts["rejected_network_full"] == 1
 
 
+def sensors_that_say_goodbye_never_fill_their_quota():
+    with gateway("127.0.0.1", "--max-per-network", "100") as counts:
+        for _, sock in zip(range(1000), sensors_on_each_port("127.0.0.2")):
+            sock.send(FIRST_HELLO)
+            sock.send(b"SG\x01\x03" + sock.recv(100)[4:])
+            sock.send(b"SG\x01\x07" + sock.recv(100)[4:])
+            sock.send(FIRST_HELLO)
+            assert sock.recv(100).startswith(b"SG\x01\x02"), "a goodbye gets no reply"
+    assert (counts["goodbyes"], counts["live_sessions"]) == (1000, 0), counts
+
+
 def ipv4_senders_have_a_quota_each():
     sensors = [sensor(address) for address in ["127.0.0.2", "127.0.0.2", "127.0.0.3", "127.99.0.2"]]
     with gateway("[::ffff:127.0.0.1]", "--max-per-network", "1") as counts:
@@ -98,6 +109,7 @@ def main():
     if sys.platform != "linux":
         return skip("it needs Linux's loopback addresses")
     one_address_gets_the_default_quota()
+    sensors_that_say_goodbye_never_fill_their_quota()
 
     try:
         sensor("::1").close()
