@@ -35,8 +35,24 @@ pub type Gateway {
     session.last_seen <= @issuer.bucket <= session.last_seen + @config.limits.idle_buckets
   }
 
-  // Nothing ends or replaces a session before then, be it a packet, a timer or a report.
+  claim every _, session in @sessions.live { session.newest_cookie <= session.last_seen }
+
+  // One that has said goodbye is forgotten as soon as its cookies have expired.
+  claim every _, session in @sessions.ended {
+    session.newest_cookie <= @issuer.bucket <= session.newest_cookie + 1
+  }
+
+  // Until a cookie expires, nothing makes the gateway forget that it was accepted.
   claim every method {
+    every sender: Sender, cookie_bucket: Bucket {
+      if (old self).has_accepted(sender, cookie_bucket) and @issuer.bucket <= cookie_bucket + 1 {
+        @has_accepted(sender, cookie_bucket)
+      }
+    }
+  }
+
+  // No timer or report ends or replaces a session early, and `answer` says which packets do.
+  claim every method except [answer, reply_to] {
     every owner, session in old @sessions.live {
       if @issuer.bucket <= session.last_seen + @config.limits.idle_buckets {
         @sessions.live.get(owner) is some(kept)
@@ -64,11 +80,20 @@ pub type Gateway {
     }
   }
 
-  // A session's readings start at 1, and only the end of a line moves it on. A handshake doesn't.
+  // Only a packet or the end of a line changes what's kept of an ended session.
+  claim every method except [answer, reply_to, end_line] {
+    every owner, session in @sessions.ended { (old @sessions.ended).get(owner) == session }
+  }
+
+  // A session's readings start at 1, and only the end of a line moves it on. A handshake doesn't,
+  // even if it reopens the session.
   claim every method except [end_line] {
     every owner, session in @sessions.live {
       if (old self).has_session(owner, @issuer.bucket) {
         (old @sessions.live).get(owner)?.last_delivered == session.last_delivered
+      } else if (old @sessions.ended).get(owner) is some(earlier)
+          and session.newest_cookie == earlier.newest_cookie {
+        session.id == earlier.id and session.last_delivered == earlier.last_delivered
       } else {
         session.last_delivered == 0
       }
@@ -87,7 +112,9 @@ pub type Gateway {
 
 pub fn Gateway.new(config: Config, now: MonotonicTime) -> Gateway {
   claim result.config == config and result.started == now and result.issuer.bucket == 0
-  claim result.sessions.live.is_empty() and result.line is :idle
+  claim result.sessions.live.is_empty()
+    and result.sessions.ended.is_empty()
+    and result.line is :idle
   claim result.counts == Counts {
     hellos: 0,
     cookies_issued: 0,
@@ -127,6 +154,10 @@ pub fn Gateway.next_bucket_at(self, now: MonotonicTime) -> MonotonicTime {
 // Moves on to the bucket that `now` is in.
 pub fn Gateway.advance(edit self, now: MonotonicTime) {
   claim @issuer.bucket == max(old @issuer.bucket, @bucket_at(now))
+  claim every owner, session in @sessions.live { (old @sessions.live).get(owner) == session }
+  claim every owner: Sender, cookie_bucket: Bucket {
+    if @has_accepted(owner, cookie_bucket) { (old self).has_accepted(owner, cookie_bucket) }
+  }
 
   bucket = @bucket_at(now)
   if bucket <= @issuer.bucket { return }
@@ -135,6 +166,22 @@ pub fn Gateway.advance(edit self, now: MonotonicTime) {
 }
 
 fn Gateway.reply_to(edit self, sender: Sender, packet: [u8]) -> Answer {
+  // These are the hardest parts of `answer`'s claims, which are easier while time stands still.
+  claim identical(@issuer, old @issuer) and identical(@counts.rejections, old @counts.rejections)
+  claim if fails reason { reason == @reason_to_reject(sender, packet) }
+  claim if succeeds and result is :reply(reply) and reply[3] == 4 {
+    @is_valid_echo(sender, packet) and @is_replay(sender, packet)
+  }
+
+  claim every owner: Sender, cookie_bucket: Bucket {
+    if @has_accepted(owner, cookie_bucket) and not (old self).has_accepted(owner, cookie_bucket) {
+      owner == sender
+        and @is_valid_echo(sender, packet)
+        and packet.be64(4) is some(echoed)
+        and cookie_bucket <= echoed
+    }
+  }
+
   request = wire.decode_request(packet) else fail Rejection.malformed
   match request {
     :first_hello => {
@@ -192,6 +239,10 @@ spec fn is_reading(packet: [u8]) -> Bool {
   28 <= packet.size <= 28 + 1024 and packet.starts_with(['S', 'G', 1, 5])
 }
 
+spec fn is_goodbye(packet: [u8]) -> Bool {
+  packet.size == 20 and packet.starts_with(['S', 'G', 1, 7])
+}
+
 spec fn has_id(packet: [u8], id: SessionId) -> Bool {
   packet.be64(4) == id.high and packet.be64(12) == id.low
 }
@@ -213,7 +264,7 @@ spec fn Gateway.is_valid_echo(self, sender: Sender, packet: [u8]) -> Bool {
 
 // The reason that README.md gives for a packet, if it was rejected.
 spec fn Gateway.reason_to_reject(self, sender: Sender, packet: [u8]) -> Rejection {
-  if is_reading(packet) {
+  if is_reading(packet) or is_goodbye(packet) {
     return if @sessions.live.has(sender) { :wrong_id } else { :no_session }
   }
 
@@ -237,6 +288,28 @@ spec fn Gateway.is_own_reading(self, sender: Sender, packet: [u8], bucket: Bucke
     and @has_session(sender, bucket)
     and @sessions.live.get(sender) is some(session)
     and has_id(packet, session.id)
+}
+
+// The same, for a goodbye.
+spec fn Gateway.is_own_goodbye(self, sender: Sender, packet: [u8], bucket: Bucket) -> Bool {
+  is_goodbye(packet)
+    and @has_session(sender, bucket)
+    and @sessions.live.get(sender) is some(session)
+    and has_id(packet, session.id)
+}
+
+// The sender's session, be it live or ended and not yet forgotten.
+spec fn Gateway.remembered(self, sender: Sender) -> sessions.Session? {
+  @sessions.live.get(sender) else @sessions.ended.get(sender)
+}
+
+// Whether that session was given for the sender's cookie of this bucket, or for a newer one.
+spec fn Gateway.has_accepted(self, sender: Sender, cookie_bucket: Bucket) -> Bool {
+  @remembered(sender) is some(session) and cookie_bucket <= session.newest_cookie
+}
+
+spec fn Gateway.is_replay(self, sender: Sender, packet: [u8]) -> Bool {
+  is_hello(packet, kind: 3) and packet.be64(4) is some(bucket) and @has_accepted(sender, bucket)
 }
 
 spec type Row = unfit | check_in | repeated | early | next
@@ -267,21 +340,55 @@ pub fn Gateway.answer(edit self, sender: Sender, packet: [u8], now: MonotonicTim
       or (owner == sender and (old self).is_own_reading(sender, packet, @issuer.bucket))
   }
 
-  // Nobody is welcomed without a valid cookie and a session.
+  // Nobody is welcomed without a valid cookie and a session. From then on, that packet is a replay.
   claim if result is some(:reply(reply)) and reply[3] == 4 {
     @is_valid_echo(sender, packet)
       and @sessions.live.get(sender) is some(session)
       and session.last_seen == @issuer.bucket
+      and @is_replay(sender, packet)
       and reply.size == 20
       and reply.starts_with(['S', 'G', 1, 4])
       and reply.be64(4) == session.id.high
       and reply.be64(12) == session.id.low
   }
 
-  // No packet can end or replace a session while a cookie that was accepted for it is still valid.
+  // No packet can end or replace a session before it's idle, except its own goodbye.
   claim every owner, session in old @sessions.live {
-    if session.last_seen + 1 >= @issuer.bucket {
-      @sessions.live.get(owner) is some(kept) and kept.id == session.id
+    if @issuer.bucket <= session.last_seen + @config.limits.idle_buckets
+        and not (owner == sender and (old self).is_own_goodbye(sender, packet, @issuer.bucket)) {
+      @sessions.live.get(owner) is some(kept)
+        and kept.id == session.id
+        and kept.last_seen >= session.last_seen
+    }
+  }
+
+  // That always ends it, and gets no reply.
+  claim (result is some(:no_reply)) == (old self).is_own_goodbye(sender, packet, @issuer.bucket)
+  claim if result is some(:no_reply) { not @sessions.live.has(sender) }
+
+  // Nothing else adds to the ended sessions, or changes one.
+  claim every owner, session in @sessions.ended {
+    (old @sessions.ended).get(owner) == session
+      or (owner == sender
+        and result is some(:no_reply)
+        and (old @sessions.live).get(owner) == session)
+  }
+
+  // A replay never gets a second session or sets the readings back, even after a goodbye.
+  claim if (old self).is_replay(sender, packet) and result is not none {
+    @sessions.live.get(sender) is some(session)
+      and (old self).remembered(sender) is some(earlier)
+      and session.id == earlier.id
+      and session.last_delivered == earlier.last_delivered
+  }
+
+  // Only a cookie that's accepted makes any packet a replay.
+  claim every owner: Sender, cookie_bucket: Bucket {
+    if @has_accepted(owner, cookie_bucket) and not (old self).has_accepted(owner, cookie_bucket) {
+      owner == sender
+        and @is_valid_echo(sender, packet)
+        and packet.be64(4) is some(echoed)
+        and cookie_bucket <= echoed
     }
   }
 
@@ -328,7 +435,7 @@ pub fn Gateway.answer(edit self, sender: Sender, packet: [u8], now: MonotonicTim
   }
 
   // Only those three get a reply, so two servers can't be set to answer each other.
-  claim if result is not none {
+  claim if result is some(:reply(_) | :ack_later(_)) {
     is_hello(packet, kind: 1)
       or @is_valid_echo(sender, packet)
       or (old self).is_own_reading(sender, packet, @issuer.bucket)
@@ -340,7 +447,8 @@ pub fn Gateway.answer(edit self, sender: Sender, packet: [u8], now: MonotonicTim
   // Without a valid cookie or its sender's id, a packet changes nothing but the counts and what its
   // time changes.
   claim if not @is_valid_echo(sender, packet)
-      and not (old self).is_own_reading(sender, packet, @issuer.bucket) {
+      and not (old self).is_own_reading(sender, packet, @issuer.bucket)
+      and not (old self).is_own_goodbye(sender, packet, @issuer.bucket) {
     identical(self, Gateway { ..(old self), issuer: @issuer, sessions: @sessions, counts: @counts })
       and if @issuer.bucket == old @issuer.bucket {
         identical(@issuer, old @issuer) and identical(@sessions, old @sessions)
@@ -355,8 +463,12 @@ pub fn Gateway.answer(edit self, sender: Sender, packet: [u8], now: MonotonicTim
     == old @counts.hellos + one_if(is_hello(packet, kind: 1) or is_hello(packet, kind: 3))
   claim @counts.cookies_issued == old @counts.cookies_issued + one_if(is_hello(packet, kind: 1))
   claim @counts.sessions_created
-    == old @counts.sessions_created
-      + one_if(@sessions.live.has(sender) and not (old self).has_session(sender, @issuer.bucket))
+    == old @counts.sessions_created + one_if(
+      @sessions.live.has(sender)
+        and not (old self).has_session(sender, @issuer.bucket)
+        and not (old self).is_replay(sender, packet)
+    )
+  claim @counts.goodbyes == old @counts.goodbyes + one_if(result is some(:no_reply))
   claim every reason: Rejection {
     @counts.rejected(reason)
       == (old @counts).rejected(reason)
@@ -383,10 +495,28 @@ pub fn Gateway.answer(edit self, sender: Sender, packet: [u8], now: MonotonicTim
     readings_repeated: @counts.readings_repeated,
     readings_early: @counts.readings_early,
     readings_deferred: @counts.readings_deferred,
+    goodbyes: @counts.goodbyes,
     rejections: @counts.rejections,
   }
 
   @advance(now)
+
+  // What the new bucket has left of the sender's session.
+  prove @sessions.live.has(sender) == (old self).has_session(sender, @issuer.bucket)
+  prove if @sessions.live.has(sender) {
+    @sessions.live.get(sender) == (old @sessions.live).get(sender)
+  }
+
+  prove if @sessions.ended.has(sender) {
+    @sessions.ended.get(sender) == (old @sessions.ended).get(sender)
+  }
+
+  prove @is_own_goodbye(sender, packet, @issuer.bucket)
+    == (old self).is_own_goodbye(sender, packet, @issuer.bucket)
+  prove if @is_valid_echo(sender, packet) {
+    @is_replay(sender, packet) == (old self).is_replay(sender, packet)
+  }
+
   @reply_to(sender, packet) catch reason {
     add_one(edit @counts.rejections.get_or_insert(reason, 0))
     return none
@@ -422,6 +552,19 @@ pub fn Gateway.end_line(edit self, outcome: Outcome) {
             session.last_delivered == delivery.number
           } else {
             session.last_delivered == earlier.last_delivered
+          }
+  }
+
+  // So does one that has said goodbye meanwhile, or it could repeat the line once it's reopened.
+  claim every owner, session in @sessions.ended {
+    (old @sessions.ended).get(owner) is some(earlier)
+      and if outcome is :written
+          and (old @line) is :writing(delivery)
+          and delivery.sender == owner
+          and delivery.session == earlier.id {
+            session == sessions.Session { ..earlier, last_delivered: delivery.number }
+          } else {
+            session == earlier
           }
   }
 

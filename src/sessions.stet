@@ -78,6 +78,7 @@ pub type Sessions {
   }
   // A network that has no sessions isn't remembered.
   claim every _, count in @count_by_network { 1 <= count <= @limits.max_per_network }
+  claim every sender, _ in @ended { not @live.has(sender) }
 
 pub fn Sessions.new(limits: Limits) -> Sessions { Sessions { limits } }
 
@@ -96,21 +97,30 @@ pub fn Sessions.to_reopen(self, verified: Verified) -> Session? {
 // never displaces a session.
 pub fn Sessions.admit(edit self, verified: Verified, bucket: Bucket) -> SessionId {
   claim if succeeds {
-    last_delivered = (old @live).get(verified.sender)?.last_delivered else 0
-    @live.get(verified.sender) is some(session)
-      and session == Session { ..session, id: result, last_seen: bucket, last_delivered }
+    earlier = (old @live).get(verified.sender) else (old self).to_reopen(verified)
+    @live.get(verified.sender) == Session {
+      id: result,
+      last_seen: bucket,
+      newest_cookie: max(earlier?.newest_cookie else 0, verified.cookie_bucket),
+      last_delivered: earlier?.last_delivered else 0,
+    }
   }
 
   claim if (old @live).get(verified.sender) is some(session) { succeeds and result == session.id }
+  claim if succeeds and (old self).to_reopen(verified) is some(session) { result == session.id }
   claim every other: Sender {
-    other == verified.sender or @live.get(other) == (old @live).get(other)
+    other == verified.sender
+      or (@live.get(other) == (old @live).get(other)
+        and @ended.get(other) == (old @ended).get(other))
   }
 
   claim succeeds == ((old @live).has(verified.sender) or (old self).has_room_for(verified.sender))
   claim if fails { identical(self, old self) }
 
   // A new id has random bytes of its own, so it says nothing about a secret or another session.
-  claim if succeeds and not (old @live).has(verified.sender) {
+  claim if succeeds
+      and not (old @live).has(verified.sender)
+      and (old self).to_reopen(verified) is none {
     last SessionId.random returned id and result == id
   }
 
@@ -158,6 +168,7 @@ pub fn Sessions.renew(edit self, sender: Sender, id: SessionId, bucket: Bucket) 
     other == sender or @live.get(other) == (old @live).get(other)
   }
 
+  claim identical(@ended, old @ended)
   claim if fails { identical(self, old self) }
 
   edit session = @live.get(sender) else fail Rejection.no_session
@@ -168,6 +179,29 @@ pub fn Sessions.renew(edit self, sender: Sender, id: SessionId, bucket: Bucket) 
 
 // Ends the sender's session if it has this id, and frees its place under both limits.
 pub fn Sessions.end(edit self, sender: Sender, id: SessionId, bucket: Bucket) {
+  claim match (old @live).get(sender) {
+    none => fails Rejection.no_session
+    some(session) => if session.id != id {
+      fails Rejection.wrong_id
+    } else {
+      succeeds
+        and not @live.has(sender)
+        and if bucket <= session.newest_cookie + 1 {
+          @ended.get(sender) == session
+        } else {
+          not @ended.has(sender)
+        }
+    }
+  }
+
+  claim every other: Sender {
+    other == sender
+      or (@live.get(other) == (old @live).get(other)
+        and @ended.get(other) == (old @ended).get(other))
+  }
+
+  claim if fails { identical(self, old self) }
+
   session = copy @live.get(sender) else fail Rejection.no_session
   if session.id != id { fail Rejection.wrong_id }
 
@@ -195,6 +229,11 @@ pub fn Sessions.expire(edit self, bucket: Bucket) {
   claim every sender, session in @live { (old @live).get(sender) == session }
   claim every sender, session in old @live {
     @live.has(sender) == (bucket <= session.last_seen + @limits.idle_buckets)
+  }
+
+  claim every sender, session in @ended { (old @ended).get(sender) == session }
+  claim every sender, session in old @ended {
+    @ended.has(sender) == (bucket <= session.newest_cookie + 1)
   }
 
   @ended.retain((_, session) => session.has_valid_cookie(bucket))
