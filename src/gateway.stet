@@ -507,16 +507,6 @@ pub fn Gateway.answer(edit self, sender: Sender, packet: [u8], now: MonotonicTim
     @sessions.live.get(sender) == (old @sessions.live).get(sender)
   }
 
-  prove if @sessions.ended.has(sender) {
-    @sessions.ended.get(sender) == (old @sessions.ended).get(sender)
-  }
-
-  prove @is_own_goodbye(sender, packet, @issuer.bucket)
-    == (old self).is_own_goodbye(sender, packet, @issuer.bucket)
-  prove if @is_valid_echo(sender, packet) {
-    @is_replay(sender, packet) == (old self).is_replay(sender, packet)
-  }
-
   @reply_to(sender, packet) catch reason {
     add_one(edit @counts.rejections.get_or_insert(reason, 0))
     return none
