@@ -11,7 +11,8 @@
   old cookie instead would bend rule 3, and shut such a sensor out until the next bucket.
 - **Should there be a limit on the ended sessions that are remembered for that?** Each is kept until
   its cookies expire, which is two buckets at most. The ticket frees its place under both limits and
-  gives no other, so only the rate of real handshakes bounds them. Forgers can't add any.
+  gives no other, so only the rate of real handshakes and the length of a bucket bound them.
+  README.md has a measurement. Forgers can't add any.
 
 ## Rules that must always hold
 1. Nobody gets a session without echoing a valid cookie, and no other packet makes the server

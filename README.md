@@ -7,7 +7,7 @@ memory with half-open sessions.
     stet build
     tmp/main --listen 127.0.0.1:9000 >> readings.jsonl
 
-To send it a reading, with retries:
+To send it a reading, with retries, and then say goodbye:
 
     python3 - <<'END'
     import socket, time
@@ -43,6 +43,7 @@ To send it a reading, with retries:
             break
         except OSError:  # The session may have ended, so shake hands again.
             time.sleep(1)
+    sensor.send(b"SG\x01\x07" + session)  # A goodbye gets no reply, so it's sent just once.
     print(f"delivered reading {number} of session {session.hex()}")
     END
 
@@ -52,7 +53,7 @@ To send it a reading, with retries:
 | `--bucket TIME` | 30s | The length of a time bucket, at least 1s |
 | `--buckets-per-secret N` | 20 | How many buckets pass before the secret changes |
 | `--idle-buckets N` | 20 | How many whole buckets a session lasts with no handshake or reading |
-| `--max-sessions N` | 1000000 | The most live sessions. A million take about 120 MB |
+| `--max-sessions N` | 1000000 | The most live sessions. A million take about 125 MB |
 | `--max-per-network N` | 10000 | The most for one IPv4 address or IPv6 /64 |
 | `--report-every TIME` | 10s | How often the counts are logged, at least 1s |
 
@@ -62,7 +63,9 @@ SIGTERM or Ctrl-C stops it. It exits with 2 for a bad option, and with 1 for any
 record of recent senders, forged ones too, so that it can reply from the address that each wrote to.
 
 **The quotas have limits.** With the defaults, 100 real networks (IPv4 addresses or IPv6 /64s) can
-fill the table, and then no new sensor gets in. All link-local senders share one quota.
+fill the table, and then no new sensor gets in. All link-local senders share one quota. Neither
+limit covers the sessions that are remembered for up to two buckets after a goodbye. With the
+defaults, 60,000 real handshakes and goodbyes a second, all from new senders, took 310 MB.
 
 ## The protocol
 Every packet has `SG`, the version 1, a byte for its kind, and a body. In the handshake, each body
@@ -76,6 +79,7 @@ is 16 bytes.
 | 4, welcome | server | The session's id, which is random |
 | 5, reading | sensor | The session's id, a big-endian number of 8 bytes, and 0 to 1,024 bytes of data |
 | 6, ack | server | The session's id, and the number of its last delivered reading, or 0 |
+| 7, goodbye | sensor | The session's id |
 
 The tag is SipHash-2-4 of the bucket and the sender's address and port, under a secret that's only
 ever in the server's memory. A cookie is valid in its own bucket and the next.
@@ -105,6 +109,18 @@ it.
 - **An ack doesn't mean that the line is on disk,** only that standard output has taken it.
 - **A reading that's resent in a new session may appear twice,** if its first ack was lost.
 
+### Goodbyes
+A goodbye from a live session's own address and port, with its id, ends that session at once, and
+frees its place under both limits. It gets no reply, and writes no line to the output or the log. If
+it's lost, the session ends when it's idle. Anyone who can see a sensor's packets can forge it.
+
+A sensor that comes back shakes hands like any newcomer, and its new session's readings start at 1.
+But **a cookie that was already accepted never opens a second session.** If it's echoed again after
+the goodbye while it's still valid, or an older one is, that reopens the old session if there's
+room, with the same id and the same last delivered number. So a sensor that returns to the same port
+in the bucket of its last handshake goes on where it left off, just as it would if its goodbye had
+been lost. Its check-in tells it which number is next.
+
 ## What operators see
 Each delivered reading is one line on standard output, and the server writes nothing else there:
 
@@ -124,18 +140,19 @@ nobody reads can hold the server up for seconds. It names no sender, and shows n
 - `listening`, at the start, has the `address`, with the port that was picked if you gave 0.
 - `counts`, at each report and at shutdown, has `live_sessions` and these totals since the start:
   `hellos` (first and second), `cookies_issued`, `sessions_created`, `replies_unsent`, the five
-  counts of readings, and `rejected_REASON` for each reason.
+  counts of readings, `goodbyes` (those that ended a session), and `rejected_REASON` for each
+  reason.
 - `rejected` is a warning with a `reason`, and how many `packets` had it since the last report.
 - `secret rotated` has the `bucket` in which the secret changed.
 - `output failed` is an error with a `reason`, just before the last counts.
 
 | Reason | Meaning |
 |-|-|
-| `malformed` | The packet is neither a hello nor a reading, or has the wrong size |
+| `malformed` | The packet isn't a hello, a reading or a goodbye, or has the wrong size |
 | `future_bucket`, `expired_bucket` | The cookie's bucket is neither the current one nor the one before |
 | `wrong_tag` | The cookie wasn't issued to this sender in that bucket |
-| `server_full`, `network_full` | The cookie is valid, but a new session would pass a limit |
-| `no_session` | The reading's address and port have no live session |
+| `server_full`, `network_full` | The cookie is valid, but one more live session would pass a limit |
+| `no_session` | The address and port of a reading or a goodbye have no live session |
 | `wrong_id` | Their session has another id |
 
 ## What's proved, and what's only tested
@@ -145,18 +162,25 @@ Proved, for every sender, packet and time:
   whole `--bucket` lengths since the start, and never goes back. A first hello always gets a valid
   cookie, which stays valid through the next bucket even if the secret changes.
 - **Sessions.** A session is created only for the sender of a valid cookie, who is welcomed unless
-  there's no room for a new session. It keeps its id until it has been idle for `--idle-buckets`
-  whole buckets, and then ends, so a replay gets the same session. It's renewed only by a valid
-  cookie, or by a reading from its own address and port with its id. Any other packet adds nothing
-  to the gateway's state but counts, and no other reading gets an ack or a line.
+  it has no live session and there's no room for one. It keeps its id until it says goodbye or has
+  been idle for `--idle-buckets` whole buckets, and then ends. It's renewed only by a valid cookie,
+  or by a reading from its own address and port with its id. Any other packet, apart from its own
+  goodbye, adds nothing to the gateway's state but counts, and no other reading gets an ack or a
+  line.
+- **Goodbyes.** A goodbye from a live session's own address and port, with its id, always ends that
+  session and frees its place. It ends no other, and gets no reply and no line. Anyone else's
+  changes only the counts. An ended session is forgotten once its accepted cookies have expired.
+- **Replays.** A cookie that has been accepted never opens another session, even after a goodbye. If
+  it's welcomed again, that's to the sender's latest session, with its id and its last delivered
+  number unchanged.
 - **Readings.** A reading is passed to the output exactly if it has data, its number is one more
   than its session's last delivered, and no other line is under way. It's passed on once, with the
   packet's own sender, id, number and data. The last delivered number starts at 0, and changes only
   when standard output has taken all of that session's line, and then to that line's number. Every
   ack holds that number, so none covers a line that hasn't been written. Nothing else goes to
   standard output, apart from the text of `--help`. The line's text is only tested.
-- **Limits.** The sessions never pass either limit. Two senders share a quota exactly if they have
-  the same IPv4 address or IPv6 /64, and a network with no sessions is forgotten.
+- **Limits.** The live sessions never pass either limit. Two senders share a quota exactly if they
+  have the same IPv4 address or IPv6 /64, and a network with no live sessions has no count kept.
 - **The secret.** Its key is 16 random bytes from the system. It's replaced as each multiple of
   `--buckets-per-secret` is reached, and only then. A reply holds only its header and either a
   bucket and a tag, or an id that's drawn separately, which in an ack has a reading's number. The
@@ -166,7 +190,8 @@ Proved, for every sender, packet and time:
   larger than the datagram. Nothing else is sent, and no datagram adds a line of its own to the log.
 - **Staying up.** No datagram can crash the server, or stop one whose output works, whatever it
   holds and whoever it claims to be from. A full output doesn't count as one that has failed.
-- **The counts** of hellos, cookies, sessions, readings and rejections by reason are exact.
+- **The counts** of hellos, cookies, sessions, readings, goodbyes and rejections by reason are
+  exact.
 
 Where the proofs stop:
 - That nobody can forge a tag, or work out the secret from tags, rests on SipHash and the system's
@@ -197,9 +222,9 @@ Only tested:
 - The tasks working together. A simulation with thieves, forgers and a faulty network checks at
   every step that only the addresses and ports which echoed valid cookies have sessions. Another,
   with a slow output, checks that the lines are whole and in order, and that no ack is ahead of
-  them.
+  them. A third crosses goodbyes with replays and stolen ids.
 - Memory. test/flood.py checks that 100,000 forgers don't make the built server grow when it listens
-  on one address, and then opens a million sessions.
+  on one address, and then opens a million sessions and ends 100,000 of them by goodbyes.
 
 ## The code
 Start at src/gateway.stet, which says what each datagram does. It uses wire.stet for the packets,
