@@ -161,59 +161,64 @@ Proved, for every sender, packet and time:
   over that bucket and the sender's address, port and network interface. The bucket is the number of
   whole `--bucket` lengths since the start, and never goes back. A first hello always gets a valid
   cookie, which stays valid through the next bucket even if the secret changes.
-- **Sessions.** A session is created only for the sender of a valid cookie, who is welcomed unless
-  it has no live session and there's no room for one. It keeps its id until it says goodbye or has
-  been idle for `--idle-buckets` whole buckets, and then ends. It's renewed only by a valid cookie,
-  or by a reading from its own address and port with its id. Any other packet, apart from its own
-  goodbye, adds nothing to the gateway's state but counts, and no other reading gets an ack or a
-  line.
+- **Sessions.** Only a valid cookie opens a session, and its sender is welcomed unless that would
+  pass a limit. A session keeps its id until it says goodbye or has been idle for `--idle-buckets`
+  whole buckets, and then ends. It's renewed only by a valid cookie, or by a reading from its own
+  address and port with its id.
+- **Strangers.** Without a valid cookie, or a live session's own address, port and id, a packet
+  changes only the counts, and gets no ack and no line.
 - **Goodbyes.** A goodbye from a live session's own address and port, with its id, always ends that
-  session and frees its place. It ends no other, and gets no reply and no line. Anyone else's
-  changes only the counts. An ended session is forgotten once its accepted cookies have expired.
-- **Replays.** A cookie that has been accepted never opens another session, even after a goodbye. If
-  it's welcomed again, that's to the sender's latest session, with its id and its last delivered
-  number unchanged.
-- **Readings.** A reading is passed to the output exactly if it has data, its number is one more
-  than its session's last delivered, and no other line is under way. It's passed on once, with the
-  packet's own sender, id, number and data. The last delivered number starts at 0, and changes only
-  when standard output has taken all of that session's line, and then to that line's number. Every
-  ack holds that number, so none covers a line that hasn't been written. Nothing else goes to
-  standard output, apart from the text of `--help`. The line's text is only tested.
+  session and frees its place. It ends no other, and gets no reply and no line. An ended session is
+  forgotten once its accepted cookies have expired.
+- **Replays.** A cookie that has been accepted never opens a second session. If it's welcomed again,
+  the sender gets its latest session, with the same id and last delivered number. After a goodbye,
+  that reopens the session.
+- **Readings.** A reading is picked for the output exactly if it has data, its number is one more
+  than its session's last delivered, and no other line is under way. Its line is tried at most once
+  for each such packet, from that packet's own sender, id, number and data. Nothing else goes to
+  standard output, apart from the text of `--help`.
+- **Acks.** Every ack holds its session's last delivered number. That starts at 0, and moves to a
+  reading's number only when standard output has taken all of its line. So no ack covers a number
+  whose line hasn't been written.
 - **Limits.** The live sessions never pass either limit. Two senders share a quota exactly if they
   have the same IPv4 address or IPv6 /64, and a network with no live sessions has no count kept.
 - **The secret.** Its key is 16 random bytes from the system. It's replaced as each multiple of
-  `--buckets-per-secret` is reached, and only then. A reply holds only its header and either a
-  bucket and a tag, or an id that's drawn separately, which in an ack has a reading's number. The
-  gateway gives the log only the counts and the bucket of a rotation.
+  `--buckets-per-secret` is reached, and only then. Replies hold only headers, buckets, tags,
+  readings' numbers and random session ids. Of what the gateway knows, the log gets only the counts
+  and the bucket in which the secret changed.
 - **The socket.** Each datagram that's received is judged as it came, with its own sender and a time
   that's read after it arrived. It gets at most one reply, which goes to that sender and is no
   larger than the datagram. Nothing else is sent, and no datagram adds a line of its own to the log.
 - **Staying up.** No datagram can crash the server, or stop one whose output works, whatever it
   holds and whoever it claims to be from. A full output doesn't count as one that has failed.
-- **The counts** of hellos, cookies, sessions, readings, goodbyes and rejections by reason are
-  exact.
+- **The counts** that the server keeps of hellos, cookies, sessions, readings, goodbyes and
+  rejections by reason are exact. That the log shows them correctly is only tested.
 
 Where the proofs stop:
+- **The task that writes readings' lines is only partly proved.** What it writes and what's then
+  acked are proved. It's only tested that it takes up each reading that's picked, adds nothing to
+  the log, and never stalls or stops a server whose output works. So for a reading that's picked,
+  the rules above on staying up and on the log rest partly on tests.
 - That nobody can forge a tag, or work out the secret from tags, rests on SipHash and the system's
   random numbers. Nothing is proved about how long a reply takes. The compiler lets only
   src/secrets.stet read the secret.
-- They take the sender, the time and what became of a write as Stet's runtime reports them, and
-  don't cover its memory, such as its record of recent senders.
+- The proofs take the sender, the time and what became of a write as Stet's runtime reports them,
+  and don't cover its memory, such as its record of recent senders.
 - They tell a sensor's sessions apart by their ids, so they rely on two random ids never being
   equal.
-- That nothing crashes leaves out running out of memory, and Stet's code for writing a log line.
 - They say that a reply is handed to the socket, and not that it arrives.
+- They don't rule out a crash from running out of memory, or in Stet's code for writing a log line.
 
 Checked at run time: the options' ranges, as they're read, and that no count overflows.
 
 Only tested:
 - That each option reaches its rule, the defaults and the exit codes.
-- The text of the log's lines, and that it's the same whatever the secrets are. The count of unsent
-  replies.
+- The text and numbers of the log's lines, and that they're the same whatever the secrets are. The
+  count of unsent replies.
 - The text of a reading's line. No test sends one from a real link-local address.
-- That a next reading's line is tried at once and its ack follows, unless the output fails. That a
-  full output holds nobody up, and that SIGTERM works then. test/readings.py checks those on real
-  pipes, files and terminals.
+- That a picked reading gets its ack promptly, unless the output fails. That a full output holds
+  nobody up, and that SIGTERM works then. test/readings.py checks those on real pipes, files and
+  terminals.
 - That the timers wake on time, so that an idle server rotates its secret and reports.
 - That on an IPv6 socket, an IPv4 sender is seen as IPv4, and so has a quota of its own.
   test/quotas.py checks that on real sockets.
