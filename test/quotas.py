@@ -1,5 +1,5 @@
 #!/usr/bin/env python3
-"""Checks the default quota, and who shares a quota on real IPv6 sockets.
+"""Checks the default quota, the limit on ended sessions, and who shares a quota on IPv6 sockets.
 
 A socket at ::ffff:127.0.0.1 gets IPv4 senders in the mapped form that one at :: does, but only
 from this machine.
@@ -66,6 +66,32 @@ def shake_hands(sock, gets_in):
         assert sock.recv(100).startswith(b"SG\x01\x02")
 
 
+def open_session(sock):
+    """Returns the second hello that opened it, and its id."""
+    sock.send(FIRST_HELLO)
+    echo = b"SG\x01\x03" + sock.recv(100)[4:]
+    sock.send(echo)
+    welcome = sock.recv(100)
+    assert welcome.startswith(b"SG\x01\x04")
+    return echo, welcome[4:]
+
+
+def ack_of(sock, session, number=0, data=b""):
+    """Sends a reading or a check-in, and returns its ack's number, or None if it gets no reply."""
+    sock.send(b"SG\x01\x05" + session + number.to_bytes(8, "big") + data)
+    sock.send(FIRST_HELLO)
+    reply = sock.recv(100)
+    if reply.startswith(b"SG\x01\x02"):
+        return None
+    assert reply[:20] == b"SG\x01\x06" + session and sock.recv(100).startswith(b"SG\x01\x02")
+    return int.from_bytes(reply[20:], "big")
+
+
+def goodbye_ends(sock, session):
+    sock.send(b"SG\x01\x07" + session)
+    return ack_of(sock, session) is None
+
+
 def one_address_gets_the_default_quota():
     with gateway("127.0.0.1") as counts:
         for number, sock in zip(range(MAX_PER_NETWORK + 1), sensors_on_each_port("127.0.0.2")):
@@ -82,6 +108,42 @@ def sensors_that_say_goodbye_never_fill_their_quota():
             sock.send(FIRST_HELLO)
             assert sock.recv(100).startswith(b"SG\x01\x02"), "a goodbye gets no reply"
     assert (counts["goodbyes"], counts["live_sessions"]) == (1000, 0), counts
+
+
+def a_small_server_remembers_ten_thousand_ended_sessions():
+    ann, bo = sensor("127.0.0.1"), sensor("127.0.0.1")
+    flags = "--max-sessions", "100", "--max-per-network", "10", "--bucket", "10m"
+    with gateway("127.0.0.1", *flags) as counts:
+        ann_echo, ann_id = open_session(ann)
+        assert ack_of(ann, ann_id, 1, b"21.5") == 1 and goodbye_ends(ann, ann_id)
+        others = sensors_on_each_port("127.0.0.2")
+        for number, sock in zip(range(10_009), others):
+            assert goodbye_ends(sock, open_session(sock)[1]) == (number < 9_999), number
+        shake_hands(next(others), gets_in=False)
+
+        # Ann wasn't forgotten to make room, and her return makes room for one more.
+        _, bo_id = open_session(bo)
+        ann.send(ann_echo)
+        assert ann.recv(100) == b"SG\x01\x04" + ann_id and ack_of(ann, ann_id) == 1
+        assert goodbye_ends(bo, bo_id)
+        ann.send(b"SG\x01\x07" + bo_id)
+        assert not goodbye_ends(ann, ann_id)
+    expected = {
+        "sessions_created": 10_011,
+        "live_sessions": 11,
+        "goodbyes": 10_001,
+        "rejected_too_many_ended": 11,
+        "rejected_network_full": 1,
+        "rejected_wrong_id": 1,
+    }
+    assert {name: counts[name] for name in expected} == expected, counts
+
+
+def a_larger_server_remembers_as_many_as_may_be_live():
+    with gateway("127.0.0.1", "--max-sessions", "20000", "--bucket", "10m") as counts:
+        for number, sock in zip(range(20_001), sensors_on_each_port("127.0.0.2")):
+            assert goodbye_ends(sock, open_session(sock)[1]) == (number < 20_000), number
+    assert (counts["goodbyes"], counts["rejected_too_many_ended"]) == (20_000, 1), counts
 
 
 def ipv4_senders_have_a_quota_each():
@@ -110,6 +172,8 @@ def main():
         return skip("it needs Linux's loopback addresses")
     one_address_gets_the_default_quota()
     sensors_that_say_goodbye_never_fill_their_quota()
+    a_small_server_remembers_ten_thousand_ended_sessions()
+    a_larger_server_remembers_as_many_as_may_be_live()
 
     try:
         sensor("::1").close()
