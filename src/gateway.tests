@@ -69,7 +69,7 @@ type Trial {
 const config = Config {
   bucket_length: 10s,
   buckets_per_secret: 2,
-  limits: Limits { idle_buckets: 2, max_sessions: 3, max_per_network: 2 },
+  limits: Limits { idle_buckets: 2, max_sessions: 3, max_per_network: 2, max_ended: 2 },
 }
 
 fn Trial.bucket(self) -> Int { @seconds / 10 }
@@ -284,6 +284,7 @@ test "the gateway agrees with a model that remembers every cookie" (steps: List<
     trial.take_step(step)
     expect Set.of(trial.gateway.sessions.live.keys())
       == Set.of(trial.sessions.map(session => session.owner.sender()))
+    expect trial.gateway.sessions.ended.size <= 2
     expect trial.gateway.counts.cookies_issued == trial.given.size
     expect trial.gateway.counts.sessions_created == trial.welcomes.size
     for session in trial.sessions {

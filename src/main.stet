@@ -43,7 +43,13 @@ data Options is cli.Cli {
   report_every: Interval = 10s,            // how often the counts are logged
 }
 
+// Even a small server remembers this many ended sessions, since its sensors may come and go
+// quickly.
+const least_max_ended = 10_000
+
 fn Options.config(self) -> Config {
+  claim result.limits.max_ended == if @max_sessions > 10_000 { @max_sessions } else { 10_000 }
+
   Config {
     bucket_length: @bucket,
     buckets_per_secret: @buckets_per_secret,
@@ -51,6 +57,7 @@ fn Options.config(self) -> Config {
       idle_buckets: @idle_buckets,
       max_sessions: @max_sessions,
       max_per_network: @max_per_network,
+      max_ended: max(@max_sessions, least_max_ended),
     },
   }
 }

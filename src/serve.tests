@@ -12,7 +12,7 @@ import ./sessions { Limits }
 const config = Config {
   bucket_length: 1s,
   buckets_per_secret: 2,
-  limits: Limits { idle_buckets: 100_000, max_sessions: 100, max_per_network: 100 },
+  limits: Limits { idle_buckets: 100_000, max_sessions: 100, max_per_network: 100, max_ended: 100 },
 }
 
 // What the honest sensors have done, as they saw it. Each is known by its address and port.

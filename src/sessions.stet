@@ -37,6 +37,7 @@ pub data Limits {
   idle_buckets: BucketCount,
   max_sessions: SessionCount,
   max_per_network: SessionCount,
+  max_ended: SessionCount,
 }
 
 // One host can earn a cookie for each of its ports, and in IPv6 for each address of its /64. So all
@@ -68,10 +69,11 @@ pub type Sessions {
   count_by_network: Map<Addr, Int> = Map(),
 
   // A session that's ended early is kept until its cookies expire, so that a replay of one can't
-  // open a second session. It takes no place under the limits.
+  // open a second session. It takes no place under the limits on live ones.
   pub readonly ended: Map<Sender, Session> = Map(),
 }
   claim @live.size <= @limits.max_sessions
+  claim @ended.size <= @limits.max_ended
   claim every network: Addr {
     (@count_by_network.get(network) else 0)
       == @live.count((sender, _) => network_of(sender) == network)

@@ -17,7 +17,7 @@ fn Sessions.refusal(edit self, endpoint: Str, bucket: Bucket = 0) -> Rejection? 
   @refusal_of(Sender { address, port }, bucket)
 }
 
-const limits = Limits { idle_buckets: 1, max_sessions: 5, max_per_network: 2 }
+const limits = Limits { idle_buckets: 1, max_sessions: 5, max_per_network: 2, max_ended: 5 }
 
 test "an IPv4 address or an IPv6 /64 can't take more than its share" {
   var sessions = Sessions.new(limits)
