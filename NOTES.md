@@ -1,18 +1,7 @@
 # Notes
 
 ## Open questions about the spec
-- **What should a cookie do if it's echoed again after its session's goodbye?** It's valid for up to
-  two buckets, and a sensor that comes back to the same port in the same bucket is given the very
-  same one, so the server can't tell that from a replay. The ticket would have it open a new
-  session, but rule 3 says that it still works and rule 4 that it never gets a second. So here it
-  reopens the old session, with its id and its last delivered number, as if the goodbye had been
-  lost. That needs room under both limits, and doesn't add to `sessions_created`. Another goodbye
-  ends it again, and is counted again. A later bucket's cookie opens a new session. To refuse the
-  old cookie instead would bend rule 3, and shut such a sensor out until the next bucket.
-- **Should there be a limit on the ended sessions that are remembered for that?** Each is kept until
-  its cookies expire, which is two buckets at most. The ticket frees its place under both limits and
-  gives no other, so only the rate of real handshakes and the length of a bucket bound them.
-  README.md has a measurement. Forgers can't add any.
+None.
 
 ## Rules that must always hold
 1. Nobody gets a session without echoing a valid cookie, and no other packet makes the server
@@ -32,11 +21,15 @@
    renew it by a reading. Anyone else's reading changes only the counts.
 10. Only a live session's own address and port, with its id, can end it by a goodbye, and that ends
     no other session. Anyone else's goodbye changes only the counts.
+11. No run of packets takes the live or the ended sessions past their limits, and no ended session
+    is forgotten while a cookie that was accepted for it is valid.
 
 ## Other rules
 - A session belongs to an address and port, so a sensor whose port changes gets a new session. A
   link-local address on another network interface is another sender.
 - A replay of a valid cookie renews its session, as a new handshake does. A first hello doesn't.
+- A session that's reopened after its goodbye doesn't add to `sessions_created`. Another goodbye
+  ends it again, and is counted again.
 - When there's no room, the newcomer is turned away. No live session is ended for it.
 - Buckets count from the server's start, on the monotonic clock, so setting the date changes nothing
   but the `time` of later lines. Time that the machine spends suspended doesn't count.

@@ -53,7 +53,7 @@ To send it a reading, with retries, and then say goodbye:
 | `--bucket TIME` | 30s | The length of a time bucket, at least 1s |
 | `--buckets-per-secret N` | 20 | How many buckets pass before the secret changes |
 | `--idle-buckets N` | 20 | How many whole buckets a session lasts with no handshake or reading |
-| `--max-sessions N` | 1000000 | The most live sessions. A million take about 125 MB |
+| `--max-sessions N` | 1000000 | The most live sessions. A million take about 125 MB. It limits [ended ones](#goodbyes) too |
 | `--max-per-network N` | 10000 | The most for one IPv4 address or IPv6 /64 |
 | `--report-every TIME` | 10s | How often the counts are logged, at least 1s |
 
@@ -63,9 +63,9 @@ SIGTERM or Ctrl-C stops it. It exits with 2 for a bad option, and with 1 for any
 record of recent senders, forged ones too, so that it can reply from the address that each wrote to.
 
 **The quotas have limits.** With the defaults, 100 real networks (IPv4 addresses or IPv6 /64s) can
-fill the table, and then no new sensor gets in. All link-local senders share one quota. Neither
-limit covers the sessions that are remembered for up to two buckets after a goodbye. With the
-defaults, 60,000 real handshakes and goodbyes a second, all from new senders, took 310 MB.
+fill the table, and then no new sensor gets in. All link-local senders share one quota. The
+sessions that are remembered after a goodbye have no quota, so one busy network can use all of their
+room. Other sensors' goodbyes may then be rejected, until their cookies have expired.
 
 ## The protocol
 Every packet has `SG`, the version 1, a byte for its kind, and a body. In the handshake, each body
@@ -114,6 +114,13 @@ A goodbye from a live session's own address and port, with its id, ends that ses
 frees its place under both limits. It gets no reply, and writes no line to the output or the log. If
 it's lost, the session ends when it's idle. Anyone who can see a sensor's packets can forge it.
 
+An ended session is remembered until the cookies that were accepted for it have expired, which takes
+two buckets at most. The server remembers at most `--max-sessions` of them, or 10,000 if that's
+more, and forgets none early. A goodbye that would pass that limit is rejected as `too_many_ended`,
+and changes only the counts, as if it were lost. A session whose cookies have all expired needn't be
+remembered, so its goodbye always works. This limit refuses no handshake, though a session that
+stays live keeps its place under the other two.
+
 A sensor that comes back shakes hands like any newcomer, and its new session's readings start at 1.
 But **a cookie that was already accepted never opens a second session.** If it's echoed again after
 the goodbye while it's still valid, or an older one is, that reopens the old session if there's
@@ -154,6 +161,7 @@ nobody reads can hold the server up for seconds. It names no sender, and shows n
 | `server_full`, `network_full` | The cookie is valid, but one more live session would pass a limit |
 | `no_session` | The address and port of a reading or a goodbye have no live session |
 | `wrong_id` | Their session has another id |
+| `too_many_ended` | The goodbye is a session's own, but one more ended session would pass their limit |
 
 ## What's proved, and what's only tested
 Proved, for every sender, packet and time:
@@ -167,9 +175,10 @@ Proved, for every sender, packet and time:
   address and port with its id.
 - **Strangers.** Without a valid cookie, or a live session's own address, port and id, a packet
   changes only the counts, and gets no ack and no line.
-- **Goodbyes.** A goodbye from a live session's own address and port, with its id, always ends that
-  session and frees its place. It ends no other, and gets no reply and no line. An ended session is
-  forgotten once its accepted cookies have expired.
+- **Goodbyes.** A goodbye from a live session's own address and port, with its id, ends that session
+  and frees its place, unless one of its accepted cookies is still valid and the ended sessions are
+  at their limit. Then it changes only the counts. It ends no other session, and gets no reply and
+  no line. An ended session is forgotten once its accepted cookies have expired.
 - **Replays.** A cookie that has been accepted never opens a second session. If it's welcomed again,
   the sender gets its latest session, with the same id and last delivered number. After a goodbye,
   that reopens the session.
@@ -180,8 +189,9 @@ Proved, for every sender, packet and time:
 - **Acks.** Every ack holds its session's last delivered number. That starts at 0, and moves to a
   reading's number only when standard output has taken all of its line. So no ack covers a number
   whose line hasn't been written.
-- **Limits.** The live sessions never pass either limit. Two senders share a quota exactly if they
-  have the same IPv4 address or IPv6 /64, and a network with no live sessions has no count kept.
+- **Limits.** The live sessions never pass either limit, and the ended ones never pass
+  `--max-sessions`, or 10,000 if that's more. Two senders share a quota exactly if they have the
+  same IPv4 address or IPv6 /64, and a network with no live sessions has no count kept.
 - **The secret.** Its key is 16 random bytes from the system. It's replaced as each multiple of
   `--buckets-per-secret` is reached, and only then. Replies hold only headers, buckets, tags,
   readings' numbers and random session ids. Of what the gateway knows, the log gets only the counts

@@ -265,7 +265,8 @@ spec fn Gateway.is_valid_echo(self, sender: Sender, packet: [u8]) -> Bool {
 // The reason that README.md gives for a packet, if it was rejected.
 spec fn Gateway.reason_to_reject(self, sender: Sender, packet: [u8]) -> Rejection {
   if is_reading(packet) or is_goodbye(packet) {
-    return if @sessions.live.has(sender) { :wrong_id } else { :no_session }
+    session = @sessions.live.get(sender) else return :no_session
+    return if has_id(packet, session.id) { :too_many_ended } else { :wrong_id }
   }
 
   if not is_hello(packet, kind: 3) { return :malformed }
@@ -362,9 +363,20 @@ pub fn Gateway.answer(edit self, sender: Sender, packet: [u8], now: MonotonicTim
     }
   }
 
-  // That always ends it, and gets no reply.
-  claim (result is some(:no_reply)) == (old self).is_own_goodbye(sender, packet, @issuer.bucket)
-  claim if result is some(:no_reply) { not @sessions.live.has(sender) }
+  // That ends it, and gets no reply. It's only rejected if the session still has a valid cookie,
+  // and the ended ones are at their limit.
+  claim if result is some(:no_reply) {
+    (old self).is_own_goodbye(sender, packet, @issuer.bucket) and not @sessions.live.has(sender)
+  }
+
+  claim if (old self).is_own_goodbye(sender, packet, @issuer.bucket)
+      and result is not some(:no_reply) {
+    result is none
+      and @sessions.ended.size == @config.limits.max_ended
+      and @sessions.live.get(sender) is some(session)
+      and (old @sessions.live).get(sender) == session
+      and @issuer.bucket <= session.newest_cookie + 1
+  }
 
   // Nothing else adds to the ended sessions, or changes one.
   claim every owner, session in @sessions.ended {
@@ -445,10 +457,10 @@ pub fn Gateway.answer(edit self, sender: Sender, packet: [u8], now: MonotonicTim
   claim if result is some(:ack_later(_)) { 28 <= packet.size }
 
   // Without a valid cookie or its sender's id, a packet changes nothing but the counts and what its
-  // time changes.
+  // time changes. Nor does a goodbye that's rejected.
   claim if not @is_valid_echo(sender, packet)
       and not (old self).is_own_reading(sender, packet, @issuer.bucket)
-      and not (old self).is_own_goodbye(sender, packet, @issuer.bucket) {
+      and result is not some(:no_reply) {
     identical(self, Gateway { ..(old self), issuer: @issuer, sessions: @sessions, counts: @counts })
       and if @issuer.bucket == old @issuer.bucket {
         identical(@issuer, old @issuer) and identical(@sessions, old @sessions)

@@ -133,11 +133,29 @@ fn Trial.echo(edit self, who: Who, echo: [u8]) {
   }
 }
 
+fn ModelSession.has_valid_cookie(self, bucket: Int) -> Bool {
+  @cookie_buckets.any(used => bucket - used <= 1)
+}
+
+// How many sensors have said goodbye, and could still come back with a cookie that they've used.
+fn Trial.count_remembered(self) -> Int {
+  Who.all.count(who => {
+    not @sessions.any(session => session.owner == who)
+      and @departed.any(session => session.owner == who and session.has_valid_cookie(@bucket()))
+  })
+}
+
 fn Trial.leave(edit self, who: Who, welcome: [u8]) {
   @expire()
   answer = @gateway.answer(who.sender(), goodbye(welcome), @started + 1s * @seconds)
   found = @sessions.find_where(session => session.owner == who)
   if found is some(at) and @sessions[at].welcome == welcome {
+    if @sessions[at].has_valid_cookie(@bucket()) and @count_remembered() == 2 {
+      expect answer is none
+      @tally.increment("too_many_ended")
+      return
+    }
+
     expect answer is some(:no_reply)
     @departed.push(@sessions.remove(at))
     @tally.increment("goodbye")
@@ -303,6 +321,7 @@ test "the gateway agrees with a model that remembers every cookie" (steps: List<
       ("goodbye", counts.goodbyes),
       ("no_session", counts.rejected(:no_session)),
       ("wrong_id", counts.rejected(:wrong_id)),
+      ("too_many_ended", counts.rejected(:too_many_ended)),
     ] {
       expect count == (trial.tally.get(name) else 0)
     }
@@ -334,6 +353,30 @@ test "a line that's stuck at a goodbye is finished and counted, and is never wri
   for step in if each(false, true) { steps.reversed() } else { steps } { trial.take_step(step) }
   expect trial.gateway.counts.sessions_created == 1 and trial.gateway.counts.readings_delivered == 1
   expect trial.gateway.sessions.live.get(Who.ann.sender())?.last_delivered == 1
+}
+
+// Returns the goodbye of the session that the handshake opens.
+fn Gateway.shake_hands(edit self, sender: Sender, now: MonotonicTime) -> List<u8> {
+  cookie = @exchange(sender, first_hello(), now) else panic("a first hello is always answered")
+  goodbye(@exchange(sender, second_hello(cookie), now) else panic("it wasn't welcomed"))
+}
+
+test "with no room for another ended session, a goodbye works once its cookies have expired" {
+  started = Clock.monotonic()
+  limits = Limits { idle_buckets: 20, max_sessions: 100, max_per_network: 100, max_ended: 10_000 }
+  var gateway = Gateway.new(Config { ..config, bucket_length: 2s, limits }, started)
+  ann_goodbye = gateway.shake_hands(Who.ann.sender(), started)
+  for port in u16(1)..=10_000 {
+    other = Sender { address: :v4(9), port }
+    other_goodbye = gateway.shake_hands(other, started + 4s)
+    expect gateway.answer(other, other_goodbye, started + 4s) is some(:no_reply)
+  }
+
+  expect gateway.answer(Who.ann.sender(), ann_goodbye, started + 6s) is some(:no_reply)
+  bo_goodbye = gateway.shake_hands(Who.bo.sender(), started + 6s)
+  expect gateway.answer(Who.bo.sender(), bo_goodbye, started + 8s - 1us) is none
+  expect gateway.answer(Who.bo.sender(), bo_goodbye, started + 8s) is some(:no_reply)
+  expect gateway.counts.rejected(:too_many_ended) == 1 and gateway.sessions.live.is_empty()
 }
 
 test "a cookie expires exactly as the second bucket after its own begins" {

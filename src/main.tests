@@ -210,7 +210,8 @@ test "operators see the totals, and one warning for each reason since the last r
       + no_readings
       + `"rejected_malformed":5,"rejected_future_bucket":0,`
       + `"rejected_expired_bucket":1,"rejected_wrong_tag":3,"rejected_server_full":1,`
-      + `"rejected_network_full":0,"rejected_no_session":0,"rejected_wrong_id":0}`
+      + `"rejected_network_full":0,"rejected_no_session":0,"rejected_wrong_id":0,`
+      + `"rejected_too_many_ended":0}`
     expect log_since(since) == [
       `"warn","msg":"rejected","reason":"malformed","packets":5}`,
       `"warn","msg":"rejected","reason":"expired_bucket","packets":1}`,
@@ -246,7 +247,8 @@ test "operators see early cookies, full networks and unsent replies too" {
         + no_readings
         + `"rejected_malformed":0,"rejected_future_bucket":3,`
         + `"rejected_expired_bucket":0,"rejected_wrong_tag":0,"rejected_server_full":0,`
-        + `"rejected_network_full":2,"rejected_no_session":0,"rejected_wrong_id":0}`,
+        + `"rejected_network_full":2,"rejected_no_session":0,"rejected_wrong_id":0,`
+        + `"rejected_too_many_ended":0}`,
     ]
   })
 }
@@ -395,7 +397,9 @@ test "a reading keeps its session alive, unless it has the wrong sender, id or s
 
     send_sigterm()
     expect since.was_logged(`"rejected_malformed":3,`)
-    expect since.was_logged(`"rejected_no_session":1,"rejected_wrong_id":2}`)
+    expect since.was_logged(
+      `"rejected_no_session":1,"rejected_wrong_id":2,"rejected_too_many_ended":0}`
+    )
   })
 }
 
@@ -463,7 +467,7 @@ test "each reading is written once and in order, and only for its session's own 
         + `"readings_early":2,"readings_deferred":0,"goodbyes":0,"rejected_malformed":3,`
         + `"rejected_future_bucket":0,"rejected_expired_bucket":0,"rejected_wrong_tag":0,`
         + `"rejected_server_full":0,"rejected_network_full":0,"rejected_no_session":1,`
-        + `"rejected_wrong_id":1}`,
+        + `"rejected_wrong_id":1,"rejected_too_many_ended":0}`,
     ]
   })
 }
@@ -565,7 +569,7 @@ test "a goodbye ends its own session at once and in silence, and nobody else's" 
         + `"readings_early":0,"readings_deferred":0,"goodbyes":1,"rejected_malformed":2,`
         + `"rejected_future_bucket":0,"rejected_expired_bucket":0,"rejected_wrong_tag":0,`
         + `"rejected_server_full":0,"rejected_network_full":0,"rejected_no_session":3,`
-        + `"rejected_wrong_id":1}`,
+        + `"rejected_wrong_id":1,"rejected_too_many_ended":0}`,
     ]
   })
 }
@@ -603,7 +607,8 @@ test "a sensor that comes back after its goodbye is a newcomer" {
     expect send("ann", reading(second, 1, "b")) == ack(second, 1)
 
     send_sigterm()
-    expect since.was_logged(`"goodbyes":1,`) and since.was_logged(`"rejected_wrong_id":1}`)
+    expect since.was_logged(`"goodbyes":1,`)
+      and since.was_logged(`"rejected_wrong_id":1,"rejected_too_many_ended":0}`)
   })
 }
 
@@ -620,7 +625,9 @@ test "a goodbye with the wrong id doesn't renew a session, and a late one finds 
 
     send_sigterm()
     expect since.was_logged(`"goodbyes":0,`) and since.was_logged(`"live_sessions":0,`)
-    expect since.was_logged(`"rejected_no_session":1,"rejected_wrong_id":1}`)
+    expect since.was_logged(
+      `"rejected_no_session":1,"rejected_wrong_id":1,"rejected_too_many_ended":0}`
+    )
   })
 }
 

@@ -8,3 +8,4 @@ pub type Rejection =
   | network_full    // Its cookie is valid, but its sender's network has used its quota.
   | no_session      // It's a reading or a goodbye, and its sender has no live session.
   | wrong_id        // It's a reading or a goodbye, and its sender's session has another id.
+  | too_many_ended  // It's a session's own goodbye, but there's no room to remember that session.

@@ -179,12 +179,15 @@ pub fn Sessions.renew(edit self, sender: Sender, id: SessionId, bucket: Bucket) 
   session.last_delivered
 }
 
-// Ends the sender's session if it has this id, and frees its place under both limits.
+// Ends the sender's session if it has this id, and frees its place under both limits. No ended
+// session is forgotten to make room for it.
 pub fn Sessions.end(edit self, sender: Sender, id: SessionId, bucket: Bucket) {
   claim match (old @live).get(sender) {
     none => fails Rejection.no_session
     some(session) => if session.id != id {
       fails Rejection.wrong_id
+    } else if bucket <= session.newest_cookie + 1 and (old @ended).size == @limits.max_ended {
+      fails Rejection.too_many_ended
     } else {
       succeeds
         and not @live.has(sender)
@@ -206,12 +209,15 @@ pub fn Sessions.end(edit self, sender: Sender, id: SessionId, bucket: Bucket) {
 
   session = copy @live.get(sender) else fail Rejection.no_session
   if session.id != id { fail Rejection.wrong_id }
+  if session.has_valid_cookie(bucket) {
+    if @ended.size >= @limits.max_ended { fail Rejection.too_many_ended }
+    @ended[sender] = session
+  }
 
   network = network_of(sender)
   @count_by_network[network] -= 1
   if @count_by_network[network] == 0 { @count_by_network.swap_remove(network) }
   @live.swap_remove(sender)
-  if session.has_valid_cookie(bucket) { @ended[sender] = session }
 }
 
 // Notes that a reading's line has been written. Its session may have ended while that went on.
