@@ -5,6 +5,7 @@ import datetime
 import json
 import os
 import pty
+import resource
 import select
 import socket
 import subprocess
@@ -139,6 +140,45 @@ def a_full_disk_ends_the_server():
     assert failure["msg"] == "output failed" and counts["readings_delivered"] == 0
 
 
+def appending(name):
+    return os.open(name, os.O_WRONLY | os.O_CREAT | os.O_APPEND)
+
+
+def append_a_reading(name):
+    """Starts the server on this file, delivers one reading, and returns what the file gained."""
+    with open(name, "rb") as file:
+        before = file.read()
+        with gateway(appending(name)):
+            sensor = Sensor()
+            assert sensor.ack_of(1) == 1
+        file.seek(0)
+        after = file.read()
+    assert after.startswith(before)
+    return after[len(before):], sensor
+
+
+def a_restart_ends_the_line_that_a_full_disk_cut_short():
+    with gateway(appending("limited")) as server:
+        resource.prlimit(server.pid, resource.RLIMIT_FSIZE, (4096, 4096))
+        sensor = Sensor()
+        assert sensor.ack_of(1) == 1
+        sensor.send(2, LARGEST)
+        last_log(server, exit_code=1)
+    assert os.path.getsize("limited") == 4096
+
+    with open("cut", "wb") as file:
+        file.write(b'{"time":"2027-01-07T14:57')
+
+    for name in ["limited", "cut"]:
+        added, sensor = append_a_reading(name)
+        assert added.startswith(b"\n"), added[:40]
+        assert_lines(added[1:], sensor, 1, 1)
+        assert_lines(*append_a_reading(name), 1, 1)
+
+    open("empty", "wb").close()
+    assert_lines(*append_a_reading("empty"), 1, 1)
+
+
 def terminals():
     """Yields terminals with less and less room, since one may happen to fill between two lines."""
     for spaces in range(0, 4000, 250):
@@ -217,6 +257,7 @@ def main():
     sigterm_works_while_a_pipe_is_full()
     a_file_always_has_room()
     a_full_disk_ends_the_server()
+    a_restart_ends_the_line_that_a_full_disk_cut_short()
     a_terminal_that_takes_part_of_a_line_gets_the_rest()
     sigterm_works_while_a_line_is_stuck()
     a_line_shows_its_sender_and_time("127.0.0.1", "127.0.0.1", "127.0.0.1")
