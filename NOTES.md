@@ -47,5 +47,7 @@ None.
   goodbye. Meanwhile it gets a prompt ack that doesn't cover it, and other next readings are
   deferred. If the server is told to stop and the line isn't finished within a second, it logs that
   and exits with 1.
+- The output file's last byte is only looked at before the server's first line, and the file is
+  taken to be open for appending.
 - A reader that has closed its end is noticed at the next line, and not before.
 - A reading that arrives just as the server is told to stop may get no ack.

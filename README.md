@@ -139,8 +139,13 @@ sender is always shown as IPv4.
 
 If the output's reader falls behind, readings are deferred until it reads again, and everyone is
 still answered. If it closes its end, or a write fails, that reading gets no ack and no count, and
-the server exits with 1. A write that fails, as on a full disk, may leave part of a line. A terminal
-or a TCP socket may also take part of one for a while, which NOTES.md covers.
+the server exits with 1. A terminal or a TCP socket may take just part of a line for a while, which
+NOTES.md covers.
+
+A write that fails, as on a full disk, may leave part of a line. If the server is restarted on that
+file, the part stays, and gets a newline just before the first reading's line. **For that, the server
+has to be able to read the file,** as /dev/stdout. If it can't, or the output isn't a file, that
+reading is acked but its line is joined to the part, so add the newline yourself before a restart.
 
 The log is JSON lines on standard error. Don't send it to the output's reader, since a log that
 nobody reads can hold the server up for seconds. It names no sender, and shows no id or data.
@@ -185,7 +190,8 @@ Proved, for every sender, packet and time:
 - **Readings.** A reading is picked for the output exactly if it has data, its number is one more
   than its session's last delivered, and no other line is under way. Its line is tried at most once
   for each such packet, from that packet's own sender, id, number and data. Nothing else goes to
-  standard output, apart from the text of `--help`.
+  standard output, apart from the text of `--help`, and a newline before the first line if the file
+  was found to lack one.
 - **Acks.** Every ack holds its session's last delivered number. That starts at 0, and moves to a
   reading's number only when standard output has taken all of its line. So no ack covers a number
   whose line hasn't been written.
@@ -225,6 +231,7 @@ Only tested:
 - That each option reaches its rule, the defaults and the exit codes.
 - The text and numbers of the log's lines, and that they're the same whatever the secrets are. The
   count of unsent replies.
+- Finding out whether the output file ends in a newline.
 - The text of a reading's line. No test sends one from a real link-local address.
 - That a picked reading gets its ack promptly, unless the output fails. That a full output holds
   nobody up, and that SIGTERM works then. test/readings.py checks those on real pipes, files and

@@ -1,5 +1,6 @@
 // These tests run the real main on a simulated network and clock.
 import codec
+import file_details
 import json
 import server/scenarios {
   checkpoint, kill, move_clock, start, send_sigterm, udp_connect_to, wait, write_bytes,
@@ -552,32 +553,28 @@ test "whatever the output file already holds, each reading gets a line of its ow
   ends_in_newline: Bool,
 ) {
   held = if ends_in_newline { earlier + ['\n'] } else { copy earlier }
-  sim.set_max_delay(0ms)
-  scenarios.run(
-    main,
-    settings: ["--listen", "127.0.0.1:8090"],
-    files: [("/dev/stdout", held)],
-    () => {
-      udp_connect_to("ann", 8090)
-      since = checkpoint()
-      ann = shake_hands("ann")
-      if each(false, true) {
-        Stdout.write_unbuffered.answer_next(:canceled)
-        expect send("ann", reading(ann, 1, "a")) == ack(ann, 0)
-      }
+  with_delivering_server(() => {
+    scenarios.write_file("/readings", held)
+    io.make_folders("/dev")
+    file_details.make_symlink("/readings", at: "/dev/stdout")
+    since = checkpoint()
+    ann = shake_hands("ann")
+    if each(false, true) {
+      Stdout.write_unbuffered.answer_next(:canceled)
+      expect send("ann", reading(ann, 1, "a")) == ack(ann, 0)
+    }
 
-      for number in u64(1)..=2 {
-        expect send("ann", reading(ann, number, "a")) == ack(ann, number)
-      }
+    for number in u64(1)..=2 {
+      expect send("ann", reading(ann, number, "a")) == ack(ann, number)
+    }
 
-      // A reader finds the lines that were there, as they were, and then just the two readings.
-      lines = lines_of(concat([held, since.output()]))
-      expect lines.size == lines_of(held).size + 2 and lines.starts_with(lines_of(held))
-      for at, line in lines.last_items(2) {
-        expect json.parse(line.utf8_lossy()).at("number").int() == at + 1
-      }
-    },
-  )
+    // A reader finds the lines that were there, as they were, and then just the two readings.
+    lines = lines_of(concat([held, since.output()]))
+    expect lines.size == lines_of(held).size + 2 and lines.starts_with(lines_of(held))
+    for at, line in lines.last_items(2) {
+      expect json.parse(line.utf8_lossy()).at("number").int() == at + 1
+    }
+  })
 }
 
 test "a goodbye ends its own session at once and in silence, and nobody else's" {

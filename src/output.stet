@@ -1,4 +1,5 @@
 // Writes lines to standard output, without waiting for its reader.
+import io
 import system { FsError, Stdout }
 import tasks
 
@@ -10,6 +11,20 @@ const ms_to_finish = Int.max_value()
 
 // A line that's partly written is stuck if the rest takes longer than this.
 const max_line_wait = 1ms
+
+// Whether the output is a file whose last line has no newline, as a write that failed can leave it.
+pub fn ends_mid_line() -> Bool {
+  last = last_byte_of_file() catch _ { return false }  // The server may have no right to read it.
+  last is some(byte) and byte != '\n'
+}
+
+fn last_byte_of_file() -> u8? {
+  if io.stat("/dev/stdout")?.kind != :file { return none }
+  file = io.open("/dev/stdout")
+  size = file.size()
+  if size == 0 { return none }
+  file.read_exact(size - 1, 1)?.first()
+}
 
 // Writes all of the line, or none of it if the output has no room right now. If it gets stuck
 // partway, this calls `when_stuck` and goes on waiting, even if it's canceled.

@@ -135,13 +135,21 @@ fn answer_datagrams(socket: net.Socket) {
 }
 
 // Writes the line that's due, if there is one. Returns why the output failed, if it did.
-fn write_due_line() -> FsError? {
-  // What's written is the line of the reading that the gateway handed out, once at most.
+fn write_due_line(edit is_first_line: Bool) -> FsError? {
+  // What's written is the line of the reading that the gateway handed out, once at most. A newline
+  // goes before it exactly if an earlier run's last line was found to lack one.
   claim before Stdout.write_unbuffered(bytes, _) {
     last SharedGateway.begin_line returned some(delivery)
       and last Clock.now returned arrived
-      and bytes == delivery.line(arrived).bytes
+      and if output.ends_mid_line returned true {
+        bytes == ['\n'] + delivery.line(arrived).bytes
+      } else {
+        bytes == delivery.line(arrived).bytes
+      }
   }
+
+  claim before output.ends_mid_line() { old is_first_line }
+  claim is_first_line == (old is_first_line and not (Stdout.write_unbuffered returned :done))
 
   claim SharedGateway.begin_line.calls.size == 1 and Stdout.write_unbuffered.calls.size <= 1
   claim never uses Stdout except [Stdout.write_unbuffered]
@@ -162,8 +170,10 @@ fn write_due_line() -> FsError? {
     }
 
   delivery = SharedGateway.begin_line() else return none
-  outcome =
-    output.write_line(delivery.line(Clock.now()), when_stuck: () => line_was_tried.wake_all())
+  var line = delivery.line(Clock.now())
+  if is_first_line and output.ends_mid_line() { line.insert(0, "\n") }
+  outcome = output.write_line(line, when_stuck: () => line_was_tried.wake_all())
+  if outcome is :written { is_first_line = false }
   SharedGateway.end_line(outcome)
   if outcome is :failed(reason) { return reason }
   line_was_tried.wake_all()
@@ -174,12 +184,13 @@ fn write_due_line() -> FsError? {
 // why the output failed, or none if it's canceled.
 fn write_lines() -> FsError? {
   claim last write_due_line returned result
-  claim before write_due_line() {
-    every write_due_line() returned failure { failure is none }
+  claim before write_due_line(_) {
+    every write_due_line(_) returned failure { failure is none }
   }
 
+  var is_first_line = true
   loop {
-    if write_due_line() is some(reason) { return reason }
+    if write_due_line(edit is_first_line) is some(reason) { return reason }
     if line_is_due.wait() is not :woke { return none }
   }
 }

@@ -35,6 +35,7 @@ shared port Honest = Diary { note_cookie, note_echo, note_welcome }
 with fake_net,
   Udp = fake_net.FakeUdp {},
   Stdout = system.FakeStdout.new(),
+  Fs, Disk, FileInfo, FileControl = system.FakeDisk.new(),
   Reader = Screen {},
   Honest = Diary {},
   SharedGateway = Gateway.new(config, Clock.monotonic())

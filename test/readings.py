@@ -1,6 +1,7 @@
 #!/usr/bin/env python3
 """Delivers readings through the built server to real outputs, which fill up, resume and close."""
 import contextlib
+import ctypes
 import datetime
 import json
 import os
@@ -46,11 +47,19 @@ class Sensor:
         return ack
 
 
+def obey_permissions():
+    """Drops root's rights to override permissions. For other users, this fails and needn't work."""
+    capbset_drop, dac_override, dac_read_search, sys_admin = 24, 1, 2, 21
+    for right in [dac_override, dac_read_search, sys_admin]:
+        ctypes.CDLL(None).prctl(capbset_drop, ctypes.c_ulong(right))
+
+
 @contextlib.contextmanager
 def gateway(output, host="127.0.0.1"):
     """Runs the server, which takes over the descriptor `output`."""
     command = [os.environ["PROGRAM"], "--listen", f"{host}:{PORT}", "--report-every", "1h"]
-    server = subprocess.Popen(command, stdout=output, stderr=subprocess.PIPE)
+    server = subprocess.Popen(command, stdout=output, stderr=subprocess.PIPE,
+                              preexec_fn=obey_permissions)
     os.close(output)
     try:
         assert json.loads(server.stderr.readline())["msg"] == "listening"
@@ -179,6 +188,19 @@ def a_restart_ends_the_line_that_a_full_disk_cut_short():
     assert_lines(*append_a_reading("empty"), 1, 1)
 
 
+def a_file_that_may_not_be_read_is_only_appended_to():
+    with open("unreadable", "w+b", buffering=0) as file:
+        file.write(b"{")
+        output = appending("unreadable")
+        os.chmod("unreadable", 0o200)
+        with gateway(output) as server:
+            sensor = Sensor()
+            assert sensor.ack_of(1) == 1
+            server.terminate()
+            assert [line["msg"] for line in last_log(server, exit_code=0)] == ["counts"]
+        assert_lines(file.read(), sensor, 1, 1)
+
+
 def terminals():
     """Yields terminals with less and less room, since one may happen to fill between two lines."""
     for spaces in range(0, 4000, 250):
@@ -258,6 +280,7 @@ def main():
     a_file_always_has_room()
     a_full_disk_ends_the_server()
     a_restart_ends_the_line_that_a_full_disk_cut_short()
+    a_file_that_may_not_be_read_is_only_appended_to()
     a_terminal_that_takes_part_of_a_line_gets_the_rest()
     sigterm_works_while_a_line_is_stuck()
     a_line_shows_its_sender_and_time("127.0.0.1", "127.0.0.1", "127.0.0.1")
