@@ -201,6 +201,34 @@ def a_file_that_may_not_be_read_is_only_appended_to():
         assert_lines(file.read(), sensor, 1, 1)
 
 
+def tcp_connection():
+    with socket.create_server(("127.0.0.1", 0)) as listener:
+        writer = socket.create_connection(listener.getsockname())
+        return listener.accept()[0], writer
+
+
+def assert_reading_ends_the_server(server, sensor, number):
+    sensor.send(number, LARGEST)
+    failure, counts = last_log(server, exit_code=1)
+    assert not select.select([sensor.sock], [], [], 0)[0]
+    assert failure["msg"] == "output failed" and counts["readings_delivered"] == number - 1
+
+
+def a_tcp_reader_gets_its_lines_until_it_closes():
+    for last in [1, 3]:
+        reader, writer = tcp_connection()
+        with gateway(writer.detach()) as server:
+            sensor = Sensor()
+            for number in range(1, last + 1):
+                if number == 2:
+                    reader.shutdown(socket.SHUT_WR)
+                assert sensor.ack_of(number) == number
+                assert_lines(drain(reader.fileno()), sensor, number, number)
+            reader.close()
+            time.sleep(1)
+            assert_reading_ends_the_server(server, sensor, last + 1)
+
+
 def terminals():
     """Yields terminals with less and less room, since one may happen to fill between two lines."""
     for spaces in range(0, 4000, 250):
@@ -281,6 +309,7 @@ def main():
     a_full_disk_ends_the_server()
     a_restart_ends_the_line_that_a_full_disk_cut_short()
     a_file_that_may_not_be_read_is_only_appended_to()
+    a_tcp_reader_gets_its_lines_until_it_closes()
     a_terminal_that_takes_part_of_a_line_gets_the_rest()
     sigterm_works_while_a_line_is_stuck()
     a_line_shows_its_sender_and_time("127.0.0.1", "127.0.0.1", "127.0.0.1")
