@@ -3,6 +3,7 @@
 import contextlib
 import ctypes
 import datetime
+import itertools
 import json
 import os
 import pty
@@ -37,6 +38,13 @@ class Sensor:
         ack = self.sock.recv(100)
         assert len(ack) == 28 and ack[:20] == b"SG\x01\x06" + self.id
         return int.from_bytes(ack[20:], "big")
+
+    def deliver(self, number):
+        """Sends a reading until an ack covers it."""
+        deadline = time.monotonic() + 10
+        while self.ack_of(number) != number:
+            assert time.monotonic() < deadline
+            time.sleep(0.005)
 
     def fill_output(self, first=1):
         """Sends readings until one isn't delivered, and returns the last that was."""
@@ -229,6 +237,38 @@ def a_tcp_reader_gets_its_lines_until_it_closes():
             assert_reading_ends_the_server(server, sensor, last + 1)
 
 
+def outputs():
+    """Yields each kind that has a reader, which may have sent something or shut its sending side."""
+    yield "a pipe", *os.pipe()
+    reader, writer = pty.openpty()
+    tty.setraw(writer)
+    yield "a terminal", reader, writer
+    for connect in [socket.socketpair, tcp_connection]:
+        for greeting, is_shut in itertools.product([b"", b"hello"], [False, True]):
+            reader, writer = connect()
+            reader.sendall(greeting)
+            if is_shut:
+                reader.shutdown(socket.SHUT_WR)
+            yield (connect.__name__, greeting, is_shut), reader.detach(), writer.detach()
+
+
+def no_reading_is_acked_once_its_reader_has_gone():
+    # A system confirms a connection's first few lines at once, and later ones after a delay.
+    for last, reads_the_last in [(0, True), (1, True), (1, False), (25, True)]:
+        for kind, reader, writer in outputs():
+            with gateway(writer) as server, open(reader, "rb") as lines:
+                sensor = Sensor()
+                try:
+                    for number in range(1, last + 1):
+                        sensor.deliver(number)
+                        if number < last or reads_the_last:
+                            assert_lines(lines.readline(), sensor, number, number)
+                    lines.close()
+                    assert_reading_ends_the_server(server, sensor, last + 1)
+                except Exception as error:
+                    raise AssertionError(f"{kind}, closed after {last} lines") from error
+
+
 def terminals():
     """Yields terminals with less and less room, since one may happen to fill between two lines."""
     for spaces in range(0, 4000, 250):
@@ -310,6 +350,7 @@ def main():
     a_restart_ends_the_line_that_a_full_disk_cut_short()
     a_file_that_may_not_be_read_is_only_appended_to()
     a_tcp_reader_gets_its_lines_until_it_closes()
+    no_reading_is_acked_once_its_reader_has_gone()
     a_terminal_that_takes_part_of_a_line_gets_the_rest()
     sigterm_works_while_a_line_is_stuck()
     a_line_shows_its_sender_and_time("127.0.0.1", "127.0.0.1", "127.0.0.1")
