@@ -46,7 +46,7 @@ None.
   when the reader reads again, and its reading then counts as delivered, even if its sensor has said
   goodbye. Meanwhile it gets a prompt ack that doesn't cover it, and other next readings are
   deferred. If the server is told to stop and the line isn't finished within a second, it logs that
-  and exits with 1.
+  and exits with 1. All of that goes for a line that a TCP reader has yet to confirm, too.
 - The output file's last byte is only looked at before the server's first line, and the file is
   taken to be open for appending.
 - A reader that has closed its end is noticed at the next line, and not before.

@@ -140,7 +140,14 @@ sender is always shown as IPv4.
 If the output's reader falls behind, readings are deferred until it reads again, and everyone is
 still answered. If it closes its end, or a write fails, that reading gets no ack and no count, and
 the server exits with 1. A terminal or a TCP socket may take just part of a line for a while, which
-NOTES.md covers.
+NOTES.md covers. Lines that a reader hadn't read when it closed are lost, though they were acked.
+
+**A TCP reader that has shut its sending side** still gets its lines, but it looks just like one
+that has closed until it's sent something. So each line then counts only once the reader's system
+has confirmed it. That takes a round trip, and can take 40 ms more if the reader isn't reading.
+Meanwhile other readings are deferred, and the sensor may get an ack that doesn't cover its reading.
+For any other TCP reader, a line counts once the connection has taken it. So acked lines are also
+lost if they're written before the reader's close has reached the server, or if its machine vanishes.
 
 A write that fails, as on a full disk, may leave part of a line. If the server is restarted on that
 file, the part stays, and gets a newline just before the first reading's line. **For that, the server
@@ -194,7 +201,8 @@ Proved, for every sender, packet and time:
   was found to lack one.
 - **Acks.** Every ack holds its session's last delivered number. That starts at 0, and moves to a
   reading's number only when standard output has taken all of its line. So no ack covers a number
-  whose line hasn't been written.
+  whose line hasn't been written. If a TCP reader was found to have stopped sending, its system has
+  confirmed the line too.
 - **Limits.** The live sessions never pass either limit, and the ended ones never pass
   `--max-sessions`, or 10,000 if that's more. Two senders share a quota exactly if they have the
   same IPv4 address or IPv6 /64, and a network with no live sessions has no count kept.
@@ -231,11 +239,12 @@ Only tested:
 - That each option reaches its rule, the defaults and the exit codes.
 - The text and numbers of the log's lines, and that they're the same whatever the secrets are. The
   count of unsent replies.
-- Finding out whether the output file ends in a newline.
+- Finding out whether the output file ends in a newline, whether the output is a TCP connection, and
+  whether its reader has stopped sending. A distant TCP reader is only simulated.
 - The text of a reading's line. No test sends one from a real link-local address.
 - That a picked reading gets its ack promptly, unless the output fails. That a full output holds
-  nobody up, and that SIGTERM works then. test/readings.py checks those on real pipes, files and
-  terminals.
+  nobody up, and that SIGTERM works then. test/readings.py checks those on real pipes, files,
+  sockets and terminals.
 - That the timers wake on time, so that an idle server rotates its secret and reports.
 - That on an IPv6 socket, an IPv4 sender is seen as IPv4, and so has a quota of its own.
   test/quotas.py checks that on real sockets.

@@ -6,14 +6,26 @@ import io
 import logging
 import net
 import serving
+import sockets
 import tasks
 import ./cookies { BucketCount }
 import ./gateway { Interval, Config, Gateway }
+import ./output
 import ./serve { SharedGateway }
 import ./sessions { Limits, SessionCount }
 
 // The claims of `answer_next_datagram` cover all that's sent, and all that the gateway is asked.
-claim never uses network except [net.listen_udp, LocalPort, serve.answer_next_datagram]
+// The rest only ask how a TCP output is doing.
+claim never uses network except [
+  net.listen_udp,
+  LocalPort,
+  serve.answer_next_datagram,
+  Net.peek,
+  Net.unacked_bytes,
+  Net.wait_for_close,
+  sockets.Sockets.peer_address,
+]
+
 claim never uses SharedGateway.answer except [serve.answer_next_datagram]
 
 // Those of `write_due_line` cover all of the output but --help, and all that the gateway hears of
@@ -77,7 +89,7 @@ fn main() -> u8 {
     with SharedGateway = Gateway.new(options.config(), Clock.monotonic()) {
       log_address(options.listen.line_with_port(port))
       ending = tasks.cancel_when(
-        () => serve.run(socket, options.report_every),
+        () => serve.run(socket, output.tcp_connection(), options.report_every),
         () => { _ = Signal.wait_for_term() },
       )
       match ending {

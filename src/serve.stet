@@ -135,7 +135,7 @@ fn answer_datagrams(socket: net.Socket) {
 }
 
 // Writes the line that's due, if there is one. Returns why the output failed, if it did.
-fn write_due_line(edit is_first_line: Bool) -> FsError? {
+fn write_due_line(connection: net.ConnId?, edit is_first_line: Bool) -> FsError? {
   // What's written is the line of the reading that the gateway handed out, once at most. A newline
   // goes before it exactly if an earlier run's last line was found to lack one.
   claim before Stdout.write_unbuffered(bytes, _) {
@@ -149,7 +149,7 @@ fn write_due_line(edit is_first_line: Bool) -> FsError? {
   }
 
   claim before output.ends_mid_line() { old is_first_line }
-  claim is_first_line == (old is_first_line and not (Stdout.write_unbuffered returned :done))
+  claim is_first_line == (old is_first_line and not (SharedGateway.end_line(:written) returned _))
 
   claim SharedGateway.begin_line.calls.size == 1 and Stdout.write_unbuffered.calls.size <= 1
   claim never uses Stdout except [Stdout.write_unbuffered]
@@ -159,20 +159,31 @@ fn write_due_line(edit is_first_line: Bool) -> FsError? {
   claim after SharedGateway.begin_line returned some(_) { SharedGateway.end_line called }
   claim before SharedGateway.end_line(outcome) {
     last Stdout.write_unbuffered returned answer
-      and (outcome is :written) == (answer is :done)
+      and (outcome is :written)
+        == (answer is :done and not (output.did_reader_miss_line returned true))
       and (outcome is :no_room) == (answer is :canceled | :timed_out)
   }
 
+  // Nor does one cover a line on a TCP connection before it's known whether the reader missed it.
+  claim before SharedGateway.end_line(outcome) {
+    if outcome is :written and connection is some(tcp) {
+      last output.did_reader_miss_line(tcp) returned false
+    }
+  }
+
+  claim before output.did_reader_miss_line(_) { Stdout.write_unbuffered returned :done }
+
   // The server stops if the output has failed, and not because it's full.
   claim (result is not none)
-    == any Stdout.write_unbuffered(_) returned answer {
-      answer is not :done | :canceled | :timed_out
-    }
+    == (output.did_reader_miss_line returned true
+      or any Stdout.write_unbuffered(_) returned answer {
+        answer is not :done | :canceled | :timed_out
+      })
 
   delivery = SharedGateway.begin_line() else return none
   var line = delivery.line(Clock.now())
   if is_first_line and output.ends_mid_line() { line.insert(0, "\n") }
-  outcome = output.write_line(line, when_stuck: () => line_was_tried.wake_all())
+  outcome = output.write_line(line, connection, when_stuck: () => line_was_tried.wake_all())
   if outcome is :written { is_first_line = false }
   SharedGateway.end_line(outcome)
   if outcome is :failed(reason) { return reason }
@@ -182,7 +193,7 @@ fn write_due_line(edit is_first_line: Bool) -> FsError? {
 
 // This has a task of its own, so that datagrams are still answered while a line is stuck. Returns
 // why the output failed, or none if it's canceled.
-fn write_lines() -> FsError? {
+fn write_lines(connection: net.ConnId?) -> FsError? {
   claim last write_due_line returned result
   claim before write_due_line(_) {
     every write_due_line(_) returned failure { failure is none }
@@ -190,7 +201,7 @@ fn write_lines() -> FsError? {
 
   var is_first_line = true
   loop {
-    if write_due_line(edit is_first_line) is some(reason) { return reason }
+    if write_due_line(connection, edit is_first_line) is some(reason) { return reason }
     if line_is_due.wait() is not :woke { return none }
   }
 }
@@ -227,7 +238,7 @@ fn finish_line_or_quit() {
 
 pub type Ending = canceled | socket_failed | output_failed
 
-pub fn run(socket: net.Socket, report_interval: Duration) -> Ending {
+pub fn run(socket: net.Socket, tcp_output: net.ConnId?, report_interval: Duration) -> Ending {
   claim before SharedGateway.report(time) { Clock.monotonic returned time }
   claim never uses Stdout except [write_due_line]
 
@@ -244,7 +255,7 @@ pub fn run(socket: net.Socket, report_interval: Duration) -> Ending {
       answer_datagrams(socket)
       finish_line_or_quit()
     },
-    write_lines,
+    () => write_lines(tcp_output),
     advance_each_bucket,
     () => report_every(report_interval),
   )

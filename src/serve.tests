@@ -4,7 +4,7 @@ import codec
 import fake_net
 import json
 import sim
-import sockets { Datagrams }
+import sockets { Datagrams, Sockets }
 import ./gateway { Config }
 import ./sensor { ack, first_hello, goodbye, is_cookie, is_welcome, reading, second_hello }
 import ./sessions { Limits }
@@ -42,9 +42,9 @@ with fake_net,
 
 fn listen(host: net.Host = "127.0.0.1") -> net.Socket { net.listen_udp(host, 9000) }
 
-fn with_server(host: net.Host = "127.0.0.1", clients: fn()) {
+fn with_server(host: net.Host = "127.0.0.1", tcp_output: net.ConnId? = none, clients: fn()) {
   socket = listen(host)
-  tasks.cancel_when(clients, () => { _ = run(socket, report_interval: 1m) })
+  tasks.cancel_when(clients, () => { _ = run(socket, tcp_output, report_interval: 1m) })
 }
 
 data Client { endpoint: Endpoint, socket: net.Socket }
@@ -214,7 +214,7 @@ test "a datagram that's forged to come from [::]:0 is counted, and the server ca
 
 test "a socket that fails ends the server" {
   Udp.receive.answer_next(:closed)
-  expect run(listen(), report_interval: 1m) == :socket_failed
+  expect run(listen(), tcp_output: none, report_interval: 1m) == :socket_failed
 }
 
 test "a reply that's stuck doesn't hold up the next sensor" {
@@ -398,6 +398,32 @@ test "a line that's stuck is still finished and counted if its sensor says goodb
 
   expect json.decode<Written>(Reader.bytes).data == "31"
   expect SharedGateway.reported.readings_delivered == 1 and SharedGateway.reported.goodbyes == 1
+}
+
+test "a line for a distant TCP reader that has stopped sending only counts once it's confirmed"
+    with Sockets = fake_net.FakeSockets {} {
+  sim.set_max_delay(0ms)
+  listener = net.listen("127.0.0.1", 9001)
+  connection = net.connect("127.0.0.1", 9001)
+  :ok(reader) = Net.accept(listener) else panic("there's no connection")
+  Net.shutdown(reader)
+  ann = Client("192.0.2.1")
+  bo = Client("192.0.2.2")
+  has_closed = each(false, true)
+  with_server(tcp_output: connection.id(), () => {
+    welcome = ann.open_session()
+    for _ in 0..200 { Net.unacked_bytes.answer_next(135) }  // That lasts for about 100 ms.
+    ann.send(reading(welcome, 1, "1"))
+    expect ann.receive() == ack(welcome, 0) and is_welcome(bo.open_session())
+    if has_closed { Sockets.peer_address.answer_next(none) }
+
+    _ = tasks.sleep(1s)
+    ann.send(reading(welcome, 0, ""))
+    expect ann.receive() == if has_closed { [] } else { ack(welcome, 1) }
+  })
+
+  expect SharedGateway.reported.readings_delivered == if has_closed { 0 } else { 1 }
+  expect Stdout.out.count(byte => byte == '\n') == 1
 }
 
 // Each of the three has echoed one cookie, and the first never says goodbye.

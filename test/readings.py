@@ -39,12 +39,14 @@ class Sensor:
         assert len(ack) == 28 and ack[:20] == b"SG\x01\x06" + self.id
         return int.from_bytes(ack[20:], "big")
 
-    def deliver(self, number):
-        """Sends a reading until an ack covers it."""
-        deadline = time.monotonic() + 10
+    def deliver(self, number, patience=10):
+        """Sends a reading until an ack covers it. Returns whether one did in that many seconds."""
+        deadline = time.monotonic() + patience
         while self.ack_of(number) != number:
-            assert time.monotonic() < deadline
+            if time.monotonic() > deadline:
+                return False
             time.sleep(0.005)
+        return True
 
     def fill_output(self, first=1):
         """Sends readings until one isn't delivered, and returns the last that was."""
@@ -260,13 +262,31 @@ def no_reading_is_acked_once_its_reader_has_gone():
                 sensor = Sensor()
                 try:
                     for number in range(1, last + 1):
-                        sensor.deliver(number)
+                        assert sensor.deliver(number)
                         if number < last or reads_the_last:
                             assert_lines(lines.readline(), sensor, number, number)
                     lines.close()
                     assert_reading_ends_the_server(server, sensor, last + 1)
                 except Exception as error:
                     raise AssertionError(f"{kind}, closed after {last} lines") from error
+
+
+def a_full_tcp_reader_that_has_stopped_sending_holds_nobody_up():
+    for resumes in [True, False]:
+        reader, writer = tcp_connection()
+        reader.shutdown(socket.SHUT_WR)
+        with gateway(writer.detach()) as server:
+            sensor = Sensor()
+            last = 0
+            while sensor.deliver(last + 1, patience=1):
+                last += 1
+            assert Sensor().ack_of(1) == 0
+            if resumes:
+                assert_lines(drain(reader.fileno()), sensor, 1, last + 1)
+                last += 1
+            server.terminate()
+            server.wait(5)
+            assert last_log(server, exit_code=0 if resumes else 1)[-1]["readings_delivered"] == last
 
 
 def terminals():
@@ -351,6 +371,7 @@ def main():
     a_file_that_may_not_be_read_is_only_appended_to()
     a_tcp_reader_gets_its_lines_until_it_closes()
     no_reading_is_acked_once_its_reader_has_gone()
+    a_full_tcp_reader_that_has_stopped_sending_holds_nobody_up()
     a_terminal_that_takes_part_of_a_line_gets_the_rest()
     sigterm_works_while_a_line_is_stuck()
     a_line_shows_its_sender_and_time("127.0.0.1", "127.0.0.1", "127.0.0.1")
