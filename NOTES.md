@@ -17,6 +17,7 @@ None.
 7. No packet stops a server whose output works, whatever address and port it claims to be from.
 8. A session's readings appear as whole lines numbered 1, 2, 3 and so on, with the data that was
    sent, and none is repeated or skipped. No ack covers a reading whose line hasn't been written.
+   Within a session, the number alone identifies a reading.
 9. Only a live session's own address and port, with its id, can deliver a reading, get an ack or
    renew it by a reading. Anyone else's reading changes only the counts.
 10. Only a live session's own address and port, with its id, can end it by a goodbye, and that ends

@@ -109,6 +109,24 @@ it.
 - **An ack doesn't mean that the line is on disk,** only that standard output has taken it.
 - **A reading that's resent in a new session may appear twice,** if its first ack was lost.
 
+### Two ways for a sensor to lose data
+**Within a session, the number alone identifies a reading.** The server doesn't compare data. So new
+data under a number that has been delivered is acked, counts as `readings_repeated`, and is never
+written.
+
+1. **Starting at 1 without checking in.** A welcome may be for a session that already has readings.
+   Its address and port may have just said goodbye, or their session may still be live. That happens
+   to a sensor that reboots or comes back, and to one that's given a port which another sensor behind
+   the same router has just used. **Check in after every welcome,** and go on from the number after
+   the ack's.
+2. **Forgetting a reading that wasn't acked.** It may be delayed in the network, or its line may be
+   partly written. A check-in doesn't show it, yet it can still take the next number, and the new data
+   with that number is then lost. **Keep each reading and its number until an ack covers it,** even
+   across a reboot or a goodbye, and send it again before any new data. If one may have been
+   forgotten, by this sensor or the last on its port, check in and spend the next number on a reading
+   that you can afford to lose. Once that's acked, later numbers are safe, provided that sensors only
+   ever have one reading unacked.
+
 ### Goodbyes
 A goodbye from a live session's own address and port, with its id, ends that session at once, and
 frees its place under both limits. It gets no reply, and writes no line to the output or the log. If

@@ -687,6 +687,46 @@ test "a cookie that's replayed after a goodbye gets the same session, and no lin
   })
 }
 
+test "new data under a reopened session's old number is acked and not written" {
+  with_delivering_server(() => {
+    since = checkpoint()
+    ann = shake_hands("ann")
+    expect send("ann", reading(ann, 1, "21.5")) == ack(ann, 1)
+    expect send("ann", goodbye(ann)).is_empty()
+    expect shake_hands("ann") == ann
+    expect send("ann", reading(ann, 1, "99.9")) == ack(ann, 1)
+
+    // A check-in tells her which number to use.
+    expect send("ann", reading(ann, 0, "")) == ack(ann, 1)
+    expect send("ann", reading(ann, 2, "99.9")) == ack(ann, 2)
+
+    send_sigterm()
+    expect lines_since(since)
+      == [line_of(ann_port, ann, 1, "32312e35"), line_of(ann_port, ann, 2, "39392e39")]
+    expect since.was_logged(`"readings_delivered":2,"readings_repeated":1,`)
+  })
+}
+
+test "a forgotten reading can take the number after a check-in, but not the one after that" {
+  with_delivering_server(() => {
+    since = checkpoint()
+    ann = shake_hands("ann")
+    delayed = reading(ann, 1, "a")
+
+    // Ann reboots, and spends the next number on a reading that she can afford to lose.
+    expect shake_hands("ann") == ann and send("ann", reading(ann, 0, "")) == ack(ann, 0)
+    spare = reading(ann, 1, "b")
+    is_overtaken = each(false, true)
+    for packet in if is_overtaken { [spare, delayed] } else { [delayed, spare] } {
+      expect send("ann", packet) == ack(ann, 1)
+    }
+
+    expect send("ann", reading(ann, 2, "c")) == ack(ann, 2)
+    first = line_of(ann_port, ann, 1, if is_overtaken { "62" } else { "61" })
+    expect lines_since(since) == [first, line_of(ann_port, ann, 2, "63")]
+  })
+}
+
 test "a cookie that hasn't been used opens a new session, even in the goodbye's own bucket" {
   with_delivering_server(() => {
     first = shake_hands("ann")
