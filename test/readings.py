@@ -343,6 +343,40 @@ def sigterm_works_while_a_line_is_stuck():
             return
 
 
+@contextlib.contextmanager
+def gateway_unless_refused(output, log):
+    """Runs the server, and yields it once it either answers or has ended."""
+    command = [os.environ["PROGRAM"], "--listen", f"127.0.0.1:{PORT}", "--report-every", "1s"]
+    server = subprocess.Popen(command, stdout=output, stderr=log, preexec_fn=obey_permissions)
+    try:
+        while server.poll() is None:
+            with contextlib.suppress(ConnectionRefusedError):
+                Sensor()
+                break
+            time.sleep(0.01)
+        yield server
+    finally:
+        server.kill()
+        server.wait()
+
+
+def assert_it_answers_and_stops(server):
+    Sensor()
+    server.terminate()
+    server.wait(2)
+
+
+def a_terminal_that_may_not_be_opened_is_refused_or_works():
+    reader, writer = pty.openpty()
+    os.fchmod(writer, 0)
+    with gateway_unless_refused(writer, subprocess.PIPE) as server:
+        if server.returncode is None:
+            fill_terminal(Sensor())
+            assert_it_answers_and_stops(server)
+        else:
+            assert server.returncode == 1 and b"a file or a pipe" in server.stderr.read()
+
+
 def a_line_shows_its_sender_and_time(listen, sensor_host, shown):
     reader, writer = os.pipe()
     with gateway(writer, listen):
@@ -374,6 +408,7 @@ def main():
     a_full_tcp_reader_that_has_stopped_sending_holds_nobody_up()
     a_terminal_that_takes_part_of_a_line_gets_the_rest()
     sigterm_works_while_a_line_is_stuck()
+    a_terminal_that_may_not_be_opened_is_refused_or_works()
     a_line_shows_its_sender_and_time("127.0.0.1", "127.0.0.1", "127.0.0.1")
 
     try:
