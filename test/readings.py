@@ -3,6 +3,7 @@
 import contextlib
 import ctypes
 import datetime
+import fcntl
 import itertools
 import json
 import os
@@ -12,6 +13,7 @@ import select
 import socket
 import subprocess
 import sys
+import termios
 import time
 import tty
 
@@ -377,6 +379,60 @@ def a_terminal_that_may_not_be_opened_is_refused_or_works():
             assert server.returncode == 1 and b"a file or a pipe" in server.stderr.read()
 
 
+def guarded_streams():
+    """Yields pipes and terminals that nobody reads, and whether the server may refuse each."""
+    for mode in [0, 0o400, 0o200, 0o620]:
+        reader, writer = pty.openpty()
+        os.fchmod(writer, mode)
+        yield f"a terminal with mode {mode:o}", reader, writer, not mode & 0o200
+    reader, writer = pty.openpty()
+    fcntl.ioctl(writer, termios.TIOCEXCL)
+    yield "an exclusive terminal", reader, writer, True
+    reader, writer = os.pipe()
+    os.fchmod(writer, 0)
+    yield "a pipe with mode 0", reader, writer, False
+
+
+def leave_room_for_a_few_reports(reader, writer):
+    os.set_blocking(writer, False)
+    for _ in range(3):
+        with contextlib.suppress(BlockingIOError):
+            while True:
+                os.write(writer, b" " * 100)
+        time.sleep(0.1)
+    os.set_blocking(writer, True)
+    os.read(reader, 4096)
+
+
+def no_stream_that_is_accepted_can_stop_the_server():
+    stuck = []
+    for role in ["output", "log"]:
+        for kind, reader, writer, may_refuse in guarded_streams():
+            if role == "log" and not os.isatty(writer):
+                continue  # README.md allows for a log's pipe that nobody reads.
+            streams = (writer, subprocess.PIPE) if role == "output" else (subprocess.DEVNULL, writer)
+            with gateway_unless_refused(*streams) as server:
+                if server.returncode is not None:
+                    message = server.stderr.read() if role == "output" else drain(reader)
+                    assert may_refuse and server.returncode == 1, (kind, role, message)
+                    assert b"a file or a pipe" in message, (kind, role, message)
+                    continue
+                try:
+                    if role == "output":
+                        fill_terminal(Sensor())
+                    else:
+                        leave_room_for_a_few_reports(reader, writer)
+                        for _ in range(5):  # Each of these rejections adds a line to a report.
+                            sensor = Sensor()
+                            for kind_of_packet in b"\x00\x03\x07":
+                                sensor.sock.send(bytes([*b"SG\x01", kind_of_packet]) + bytes(16))
+                            time.sleep(1)
+                    assert_it_answers_and_stops(server)
+                except (TimeoutError, subprocess.TimeoutExpired):
+                    stuck.append(f"{kind} as the {role}")
+    assert not stuck, stuck
+
+
 def a_line_shows_its_sender_and_time(listen, sensor_host, shown):
     reader, writer = os.pipe()
     with gateway(writer, listen):
@@ -409,6 +465,7 @@ def main():
     a_terminal_that_takes_part_of_a_line_gets_the_rest()
     sigterm_works_while_a_line_is_stuck()
     a_terminal_that_may_not_be_opened_is_refused_or_works()
+    no_stream_that_is_accepted_can_stop_the_server()
     a_line_shows_its_sender_and_time("127.0.0.1", "127.0.0.1", "127.0.0.1")
 
     try:
