@@ -1,7 +1,12 @@
 # Notes
 
 ## Open questions about the spec
-None.
+- **Should a terminal that the server can't open be refused as the log too?** The ticket only speaks
+  of standard output, but a full one as the log also stops replies and SIGTERM for good, against
+  rule 12. So it's refused, and a server that's started by `sudo -u` needs both streams redirected.
+- **Is it worth giving up some proofs to accept such a terminal?** Stet's standard output and log
+  both block on it. A thread that writes the lines past them does meet the ticket's case 8. But the
+  proofs of rule 8 wouldn't cover what it writes, and the log would need a thread too.
 
 ## Rules that must always hold
 1. Nobody gets a session without echoing a valid cookie, and no other packet makes the server
@@ -24,6 +29,8 @@ None.
     no other session. Anyone else's goodbye changes only the counts.
 11. No run of packets takes the live or the ended sessions past their limits, and no ended session
     is forgotten while a cookie that was accepted for it is valid.
+12. A full pipe, socket or terminal never stops replies or SIGTERM, though a full log can hold them
+    up for seconds.
 
 ## Other rules
 - A session belongs to an address and port, so a sensor whose port changes gets a new session. A

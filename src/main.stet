@@ -34,6 +34,9 @@ claim never uses Stdout except [serve.write_due_line, cli.read, cli.report]
 claim never uses SharedGateway.begin_line except [serve.write_due_line]
 claim never uses SharedGateway.end_line except [serve.write_due_line]
 
+// The limits let it edit its standard streams by their paths, but it only tries opening them.
+claim never uses files except [files.read, output.is_blocking_terminal]
+
 // Between its start and its end, only the reports and the changes of secret write to the log.
 claim never uses Log except [
   Gateway.report,
@@ -76,9 +79,19 @@ fn Options.config(self) -> Config {
 
 fn log_address(address: LogLine) { logging.info("listening", [("address", address)]) }
 
+fn refuse_terminal(stream: LogLine) -> u8 {
+  io.report(1, "gateway: {stream} is a terminal that can't be opened, so use a file or a pipe")
+}
+
 // The exit code is 2 for a bad option, and 1 for any other failure.
 fn main() -> u8 {
   options = cli.read<Options>("gateway") catch e { return cli.report(e) }
+  if output.is_blocking_terminal(:output, "/dev/stdout") {
+    return refuse_terminal("standard output")
+  }
+
+  if output.is_blocking_terminal(:error, "/dev/stderr") { return refuse_terminal("standard error") }
+
   _serving = serving.begin()
   socket = net.listen_udp(options.listen.host, options.listen.port) catch e {
     return io.report(1, "gateway: {e}")
