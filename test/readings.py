@@ -345,11 +345,19 @@ def sigterm_works_while_a_line_is_stuck():
             return
 
 
+def go_through_dev_tty():
+    """Makes the output or the log the controlling terminal, and opens it again as /dev/tty."""
+    stream = 1 if os.isatty(1) else 2
+    os.setsid()
+    fcntl.ioctl(stream, termios.TIOCSCTTY, 0)
+    os.dup2(os.open("/dev/tty", os.O_WRONLY), stream)
+
+
 @contextlib.contextmanager
-def gateway_unless_refused(output, log):
+def gateway_unless_refused(output, log, prepare=obey_permissions):
     """Runs the server, and yields it once it either answers or has ended."""
     command = [os.environ["PROGRAM"], "--listen", f"127.0.0.1:{PORT}", "--report-every", "1s"]
-    server = subprocess.Popen(command, stdout=output, stderr=log, preexec_fn=obey_permissions)
+    server = subprocess.Popen(command, stdout=output, stderr=log, preexec_fn=prepare)
     try:
         while server.poll() is None:
             with contextlib.suppress(ConnectionRefusedError):
@@ -388,6 +396,7 @@ def guarded_streams():
     reader, writer = pty.openpty()
     fcntl.ioctl(writer, termios.TIOCEXCL)
     yield "an exclusive terminal", reader, writer, True
+    yield "/dev/tty", *pty.openpty(), True
     reader, writer = os.pipe()
     os.fchmod(writer, 0)
     yield "a pipe with mode 0", reader, writer, False
@@ -411,7 +420,8 @@ def no_stream_that_is_accepted_can_stop_the_server():
             if role == "log" and not os.isatty(writer):
                 continue  # README.md allows for a log's pipe that nobody reads.
             streams = (writer, subprocess.PIPE) if role == "output" else (subprocess.DEVNULL, writer)
-            with gateway_unless_refused(*streams) as server:
+            prepare = go_through_dev_tty if kind == "/dev/tty" else obey_permissions
+            with gateway_unless_refused(*streams, prepare) as server:
                 if server.returncode is not None:
                     message = server.stderr.read() if role == "output" else drain(reader)
                     assert may_refuse and server.returncode == 1, (kind, role, message)
