@@ -173,8 +173,9 @@ has to be able to read the file,** as /dev/stdout. If it can't, or the output is
 reading is acked but its line is joined to the part, so add the newline yourself before a restart.
 
 **The server refuses a terminal that it can't open for itself,** as its output or its log, since a
-full one would stop it. That's usual under `su` or `sudo -u`. It exits with 1 at the start, so send
-both to files or pipes, as in `>> readings.jsonl 2>> log.jsonl`.
+full one would stop it. That's usual under `su` or `sudo -u`, and goes for a redirect to /dev/tty
+too. It exits with 1 at the start, so send both to files or pipes, as in
+`>> readings.jsonl 2>> log.jsonl`.
 
 The log is JSON lines on standard error. Don't send it to the output's reader, since a log that
 nobody reads can hold the server up for seconds. It names no sender, and shows no id or data.
@@ -267,7 +268,7 @@ Only tested:
 - That a picked reading gets its ack promptly, unless the output fails. That a full output holds
   nobody up, and that SIGTERM works then. test/readings.py checks those on real pipes, files,
   sockets and terminals.
-- That a terminal which could stop the server is refused.
+- That a terminal which could stop the server is refused. No test uses a console or a serial line.
 - That the timers wake on time, so that an idle server rotates its secret and reports.
 - That on an IPv6 socket, an IPv4 sender is seen as IPv4, and so has a quota of its own.
   test/quotas.py checks that on real sockets.
@@ -284,3 +285,4 @@ Only tested:
 Start at src/gateway.stet, which says what each datagram does. It uses wire.stet for the packets,
 cookies.stet, sessions.stet and counts.stet. serve.stet connects it to the socket, the clock and the
 output. deliveries.stet formats a reading's line, and output.stet writes it without waiting.
+output.stet also has the checks that files, TCP connections and terminals need.

@@ -80,7 +80,7 @@ fn Options.config(self) -> Config {
 fn log_address(address: LogLine) { logging.info("listening", [("address", address)]) }
 
 fn refuse_terminal(stream: LogLine) -> u8 {
-  io.report(1, "gateway: {stream} is a terminal that can't be opened, so use a file or a pipe")
+  io.report(1, "gateway: {stream} is a terminal that could block, so use a file or a pipe")
 }
 
 // The exit code is 2 for a bad option, and 1 for any other failure.

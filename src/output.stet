@@ -5,7 +5,7 @@ import net
 import sockets { Sockets }
 import system { FsError, Stdout }
 import tasks
-import unix { Stream, Terminal }
+import unix { FileInfo, Stream, Terminal }
 
 pub type Outcome = written | no_room | failed(FsError)
 
@@ -24,7 +24,15 @@ const pause_between_tries = 1ms
 // The runtime avoids waiting for a terminal by opening it again. If it can't, a write to a full one
 // blocks every task. Ask before `serving.begin`, after which no terminal can be opened by its path.
 pub fn is_blocking_terminal(stream: Stream, path: Path) -> Bool {
-  Terminal.is_terminal(stream) and Exec.open_stream(path, :writes) is not :ok(_)
+  Terminal.is_terminal(stream)
+    and (is_dev_tty(path) or Exec.open_stream(path, :writes) is not :ok(_))
+}
+
+// The runtime never opens this one again. These are its numbers on Linux.
+fn is_dev_tty(path: Path) -> Bool {
+  FileInfo.stat(:path(path), follow: true) is :ok(device)
+    and device.major == 5
+    and device.minor == 0
 }
 
 // Whether the output is a file whose last line has no newline, as a write that failed can leave it.

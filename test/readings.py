@@ -242,7 +242,7 @@ def a_tcp_reader_gets_its_lines_until_it_closes():
 
 
 def outputs():
-    """Yields each kind that has a reader, which may have sent something or shut its sending side."""
+    """Yields each kind with a reader, which may have sent something or shut its sending side."""
     yield "a pipe", *os.pipe()
     reader, writer = pty.openpty()
     tty.setraw(writer)
@@ -419,7 +419,7 @@ def no_stream_that_is_accepted_can_stop_the_server():
         for kind, reader, writer, may_refuse in guarded_streams():
             if role == "log" and not os.isatty(writer):
                 continue  # README.md allows for a log's pipe that nobody reads.
-            streams = (writer, subprocess.PIPE) if role == "output" else (subprocess.DEVNULL, writer)
+            streams = [writer, subprocess.PIPE] if role == "output" else [subprocess.PIPE, writer]
             prepare = go_through_dev_tty if kind == "/dev/tty" else obey_permissions
             with gateway_unless_refused(*streams, prepare) as server:
                 if server.returncode is not None:
