@@ -65,7 +65,8 @@ record of recent senders, forged ones too, so that it can reply from the address
 **The quotas have limits.** With the defaults, 100 real networks (IPv4 addresses or IPv6 /64s) can
 fill the table, and then no new sensor gets in. All link-local senders share one quota. The
 sessions that are remembered after a goodbye have no quota, so one busy network can use all of their
-room. Other sensors' goodbyes may then be rejected, until their cookies have expired.
+room. Other sensors' goodbyes may then be rejected, until their cookies have expired. A million live
+sessions and a million ended ones took 210 MB.
 
 ## The protocol
 Every packet has `SG`, the version 1, a byte for its kind, and a body. In the handshake, each body
@@ -116,16 +117,16 @@ written.
 
 1. **Starting at 1 without checking in.** A welcome may be for a session that already has readings.
    Its address and port may have just said goodbye, or their session may still be live. That happens
-   to a sensor that reboots or comes back, and to one that's given a port which another sensor behind
-   the same router has just used. **Check in after every welcome,** and go on from the number after
-   the ack's.
+   to a sensor that reboots or comes back, and to one that's given a port which another sensor
+   behind the same router has just used. **Check in after every welcome,** and go on from the number
+   after the ack's.
 2. **Forgetting a reading that wasn't acked.** It may be delayed in the network, or its line may be
-   partly written. A check-in doesn't show it, yet it can still take the next number, and the new data
-   with that number is then lost. **Keep each reading and its number until an ack covers it,** even
-   across a reboot or a goodbye, and send it again before any new data. If one may have been
-   forgotten, by this sensor or the last on its port, check in and spend the next number on a reading
-   that you can afford to lose. Once that's acked, later numbers are safe, provided that sensors only
-   ever have one reading unacked.
+   partly written. A check-in doesn't show it, yet it can still take the next number, and the new
+   data with that number is then lost. **Keep each reading and its number until an ack covers it,**
+   even across a reboot or a goodbye, and send it again before any new data. If one may have been
+   forgotten, by this sensor or the last on its port, check in and spend the next number on a
+   reading that you can afford to lose. Once that's acked, later numbers are safe, provided that
+   sensors only ever have one reading unacked.
 
 ### Goodbyes
 A goodbye from a live session's own address and port, with its id, ends that session at once, and
@@ -165,12 +166,14 @@ that has closed until it's sent something. So each line then counts only once th
 has confirmed it. That takes a round trip, and can take 40 ms more if the reader isn't reading.
 Meanwhile other readings are deferred, and the sensor may get an ack that doesn't cover its reading.
 For any other TCP reader, a line counts once the connection has taken it. So acked lines are also
-lost if they're written before the reader's close has reached the server, or if its machine vanishes.
+lost if they're written before the reader's close has reached the server, or if its machine
+vanishes.
 
 A write that fails, as on a full disk, may leave part of a line. If the server is restarted on that
-file, the part stays, and gets a newline just before the first reading's line. **For that, the server
-has to be able to read the file,** as /dev/stdout. If it can't, or the output isn't a file, that
-reading is acked but its line is joined to the part, so add the newline yourself before a restart.
+file, the part stays, and gets a newline just before the first reading's line. **For that, the
+server has to be able to read the file,** as /dev/stdout. If it can't, or the output isn't a file,
+that reading is acked but its line is joined to the part, so add the newline yourself before a
+restart.
 
 **The server refuses a terminal that it can't open for itself,** as its output or its log, since a
 full one would stop it. That's usual under `su` or `sudo -u`, and goes for a redirect to /dev/tty
@@ -220,8 +223,8 @@ Proved, for every sender, packet and time:
 - **Readings.** A reading is picked for the output exactly if it has data, its number is one more
   than its session's last delivered, and no other line is under way. Its line is tried at most once
   for each such packet, from that packet's own sender, id, number and data. Nothing else goes to
-  standard output, apart from the text of `--help`, and a newline before the first line if the file
-  was found to lack one.
+  standard output, apart from the text of `--help`, and a newline before a line if the file was
+  found to lack one.
 - **Acks.** Every ack holds its session's last delivered number. That starts at 0, and moves to a
   reading's number only when standard output has taken all of its line. So no ack covers a number
   whose line hasn't been written. If a TCP reader was found to have stopped sending, its system has
