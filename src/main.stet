@@ -15,14 +15,14 @@ import ./serve { SharedGateway }
 import ./sessions { Limits, SessionCount }
 
 // The claims of `answer_next_datagram` cover all that's sent, and all that the gateway is asked.
-// The rest only ask how a TCP output is doing.
+// The rest only find out whether a TCP output's reader has closed.
 claim never uses network except [
   net.listen_udp,
   LocalPort,
   serve.answer_next_datagram,
   Net.peek,
+  Net.read_some,
   Net.unacked_bytes,
-  Net.wait_for_close,
   sockets.Sockets.peer_address,
 ]
 

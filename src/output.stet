@@ -55,15 +55,21 @@ pub fn tcp_connection() -> net.ConnId? {
   if Sockets.peer_address(stream) is some(:ip(_, _)) { stream } else { none }
 }
 
-fn has_stopped_sending(connection: net.ConnId) -> Bool {
+// The end of what a reader sends comes after any bytes, so those are thrown away. `wait_for_close`
+// would leave them, but a busy server hears from it too late.
+fn may_have_stopped_sending(connection: net.ConnId) -> Bool {
+  claim result != (last Net.peek returned :quiet)
+
   if Net.peek(connection) is :quiet { return false }
-  tasks.cancel_when(() => Net.wait_for_close(connection), () => { _ = tasks.sleep(0s) }) is :closed
+  var ignored = List<u8>()
+  _ = Net.read_some(connection, edit ignored, max_bytes: 4096)
+  Net.peek(connection) is not :quiet
 }
 
 // A TCP reader that has closed looks just like one that has only shut its sending side, until it's
 // sent something. Then its system resets the connection, where the other's confirms the bytes.
 pub fn did_reader_miss_line(connection: net.ConnId) -> Bool {
-  claim result or has_stopped_sending returned false or last Net.unacked_bytes returned 0
+  claim result or last Net.peek returned :quiet or last Net.unacked_bytes returned 0
 
   // It only gives up on a reset, or if a pause is cut short, which no cancel or time limit can do.
   claim if result {
@@ -71,7 +77,7 @@ pub fn did_reader_miss_line(connection: net.ConnId) -> Bool {
   }
 
   tasks.uncanceled(forever, () => {
-    if not has_stopped_sending(connection) { return false }
+    if not may_have_stopped_sending(connection) { return false }
     var quick_tries_left = tries_without_pause
     while Net.unacked_bytes(connection) > 0 {
       if Sockets.peer_address(connection) is none { return true }  // It has been reset.
