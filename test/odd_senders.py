@@ -4,17 +4,22 @@
 They're written to a raw socket. Neither they nor their replies leave the loopback interface.
 """
 import itertools
-import json
-import os
 import socket
 import struct
-import subprocess
-import sys
 
-PORT = int(os.environ["PORT"])
-FIRST_HELLO = b"SG\x01\x01" + bytes(16)
+from support.machine import need_ipv6, need_linux, skip
+from support.sensor import FIRST_HELLO, WELCOME, packet, welcomed_sensor
+from support.server import PORT, Server
+
 ADDRESSES = ["::", "::1", "::ffff:127.0.0.2", "fe80::1"]
 PORTS = [0, 1]
+
+
+def raw_socket():
+    try:
+        return socket.socket(socket.AF_INET6, socket.SOCK_RAW, socket.IPPROTO_RAW)
+    except OSError:
+        skip("it needs permission to open a raw socket")
 
 
 def checksum(data):
@@ -33,57 +38,26 @@ def forge(raw, address, port, payload):
     raw.sendto(ip_header + udp_header + payload, ("::1", 0))
 
 
-def attack(raw, sensor):
-    sensor.send(FIRST_HELLO)
-    echo = b"SG\x01\x03" + sensor.recv(100)[4:]
-    sensor.send(echo)
-    welcome = sensor.recv(100)
-    assert welcome.startswith(b"SG\x01\x04")
-
-    for address, port in itertools.product(ADDRESSES, PORTS):
-        print(f"forging [{address}]:{port}")
-        for payload in [b"junk", FIRST_HELLO, echo]:
-            forge(raw, address, port, payload)
-        sensor.send(echo)
-        assert sensor.recv(100) == welcome
-
-
-def skip(reason):
-    with open(os.environ["SKIP_FILE"], "w") as file:
-        file.write(reason)
-
-
-def main():
-    if sys.platform != "linux":
-        return skip("it needs Linux's raw sockets")
-    try:
-        raw = socket.socket(socket.AF_INET6, socket.SOCK_RAW, socket.IPPROTO_RAW)
-        sensor = socket.socket(socket.AF_INET6, socket.SOCK_DGRAM)
-        sensor.connect(("::1", PORT))
-    except OSError:
-        return skip("it needs IPv6, and permission to open a raw socket")
-    sensor.settimeout(10)
-
-    command = [os.environ["PROGRAM"], "--listen", f"[::1]:{PORT}"]
-    server = subprocess.Popen(command, stdout=subprocess.PIPE, stderr=subprocess.PIPE)
-    try:
-        assert json.loads(server.stderr.readline())["msg"] == "listening"
-        attack(raw, sensor)
-        server.terminate()
-        _, log = server.communicate(timeout=10)
-        assert server.returncode == 0
-    finally:
-        server.kill()
+def each_is_judged_and_counted_like_any_other_sender():
+    with raw_socket() as raw, Server.start(host="[::1]") as server:
+        sensor = welcomed_sensor("::1")
+        for address, port in itertools.product(ADDRESSES, PORTS):
+            print(f"forging [{address}]:{port}")
+            for payload in [b"junk", packet(FIRST_HELLO), sensor.echo]:
+                forge(raw, address, port, payload)
+            sensor.send(sensor.echo)
+            assert sensor.receive(WELCOME) == sensor.session
+        server.stop()
 
     forgers = len(ADDRESSES) * len(PORTS)
-    counts = json.loads(log.splitlines()[-1])
-    expected = {
-        "cookies_issued": 1 + forgers,
-        "sessions_created": 1,
-        "rejected_malformed": forgers,
-        "rejected_wrong_tag": forgers,
-    }
-    assert {name: counts[name] for name in expected} == expected, counts
+    server.assert_last_counts(
+        cookies_issued=1 + forgers,
+        sessions_created=1,
+        rejected_malformed=forgers,
+        rejected_wrong_tag=forgers,
+    )
 
 
-main()
+need_linux()
+need_ipv6()
+each_is_judged_and_counted_like_any_other_sender()
