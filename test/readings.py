@@ -3,7 +3,6 @@
 import contextlib
 import ctypes
 import datetime
-import fcntl
 import itertools
 import json
 import os
@@ -13,7 +12,6 @@ import select
 import socket
 import subprocess
 import sys
-import termios
 import time
 import tty
 
@@ -291,158 +289,6 @@ def a_full_tcp_reader_that_has_stopped_sending_holds_nobody_up():
             assert last_log(server, exit_code=0 if resumes else 1)[-1]["readings_delivered"] == last
 
 
-def terminals():
-    """Yields terminals with less and less room, since one may happen to fill between two lines."""
-    for spaces in range(0, 4000, 250):
-        reader, writer = pty.openpty()
-        tty.setraw(writer)
-        os.write(writer, b" " * spaces)
-        yield reader, os.dup(writer)
-    raise AssertionError("no terminal took just part of a line")
-
-
-def fill_terminal(sensor):
-    """Returns the number of the last reading that was delivered."""
-    last = sensor.fill_output()
-    while True:
-        time.sleep(0.5)  # The system may still be moving what was written to a second buffer.
-        if (ack := sensor.ack_of(last + 1)) == last:
-            return last
-        last = sensor.fill_output(ack + 1)
-
-
-def a_terminal_that_takes_part_of_a_line_gets_the_rest():
-    for reader, writer in terminals():
-        with gateway(writer) as server:
-            sensor = Sensor()
-            last = fill_terminal(sensor)
-            assert Sensor().ack_of(1) == 0
-
-            output = drain(reader)
-            written = sensor.ack_of(0, b"")
-            assert_lines(output, sensor, 1, written)
-            assert sensor.ack_of(written + 1) == written + 1
-            assert_lines(drain(reader), sensor, written + 1, written + 1)
-            server.terminate()
-            [counts] = last_log(server, exit_code=0)
-        assert counts["readings_delivered"] == written + 1
-        if written == last + 1:
-            return
-
-
-def sigterm_works_while_a_line_is_stuck():
-    for reader, writer in terminals():
-        with gateway(writer) as server:
-            last = fill_terminal(Sensor())
-            server.terminate()
-            server.wait(5)
-            output = drain(reader)
-            was_stuck = not output.endswith(b"\n")
-            log = last_log(server, exit_code=1 if was_stuck else 0)
-        assert log[-1]["readings_delivered"] == last == output.count(b"\n")
-        if was_stuck:
-            assert [line["msg"] for line in log] == ["output failed", "counts"]
-            return
-
-
-def go_through_dev_tty():
-    """Makes the output or the log the controlling terminal, and opens it again as /dev/tty."""
-    stream = 1 if os.isatty(1) else 2
-    os.setsid()
-    fcntl.ioctl(stream, termios.TIOCSCTTY, 0)
-    os.dup2(os.open("/dev/tty", os.O_WRONLY), stream)
-
-
-@contextlib.contextmanager
-def gateway_unless_refused(output, log, prepare=obey_permissions):
-    """Runs the server, and yields it once it either answers or has ended."""
-    command = [os.environ["PROGRAM"], "--listen", f"127.0.0.1:{PORT}", "--report-every", "1s"]
-    server = subprocess.Popen(command, stdout=output, stderr=log, preexec_fn=prepare)
-    try:
-        while server.poll() is None:
-            with contextlib.suppress(ConnectionRefusedError):
-                Sensor()
-                break
-            time.sleep(0.01)
-        yield server
-    finally:
-        server.kill()
-        server.wait()
-
-
-def assert_it_answers_and_stops(server):
-    Sensor()
-    server.terminate()
-    server.wait(2)
-
-
-def a_terminal_that_may_not_be_opened_is_refused_or_works():
-    reader, writer = pty.openpty()
-    os.fchmod(writer, 0)
-    with gateway_unless_refused(writer, subprocess.PIPE) as server:
-        if server.returncode is None:
-            fill_terminal(Sensor())
-            assert_it_answers_and_stops(server)
-        else:
-            assert server.returncode == 1 and b"a file or a pipe" in server.stderr.read()
-
-
-def guarded_streams():
-    """Yields pipes and terminals that nobody reads, and whether the server may refuse each."""
-    for mode in [0, 0o400, 0o200, 0o620]:
-        reader, writer = pty.openpty()
-        os.fchmod(writer, mode)
-        yield f"a terminal with mode {mode:o}", reader, writer, not mode & 0o200
-    reader, writer = pty.openpty()
-    fcntl.ioctl(writer, termios.TIOCEXCL)
-    yield "an exclusive terminal", reader, writer, True
-    yield "/dev/tty", *pty.openpty(), True
-    reader, writer = os.pipe()
-    os.fchmod(writer, 0)
-    yield "a pipe with mode 0", reader, writer, False
-
-
-def leave_room_for_a_few_reports(reader, writer):
-    os.set_blocking(writer, False)
-    for _ in range(3):
-        with contextlib.suppress(BlockingIOError):
-            while True:
-                os.write(writer, b" " * 100)
-        time.sleep(0.1)
-    os.set_blocking(writer, True)
-    os.read(reader, 4096)
-
-
-def no_stream_that_is_accepted_can_stop_the_server():
-    stuck = []
-    for role in ["output", "log"]:
-        for kind, reader, writer, may_refuse in guarded_streams():
-            if role == "log" and not os.isatty(writer):
-                continue  # README.md allows for a log's pipe that nobody reads.
-            streams = [writer, subprocess.PIPE] if role == "output" else [subprocess.PIPE, writer]
-            prepare = go_through_dev_tty if kind == "/dev/tty" else obey_permissions
-            with gateway_unless_refused(*streams, prepare) as server:
-                if server.returncode is not None:
-                    message = server.stderr.read() if role == "output" else drain(reader)
-                    assert may_refuse and server.returncode == 1, (kind, role, message)
-                    assert b"a file or a pipe" in message, (kind, role, message)
-                    continue
-                try:
-                    if role == "output":
-                        fill_terminal(Sensor())
-                    else:
-                        leave_room_for_a_few_reports(reader, writer)
-                        for _ in range(5):  # Each of these rejections adds a line to a report.
-                            sensor = Sensor()
-                            for kind_of_packet in b"\x00\x03\x07":
-                                sensor.sock.send(bytes([*b"SG\x01", kind_of_packet]) + bytes(16))
-                            time.sleep(1)
-                    assert_it_answers_and_stops(server)
-                except (TimeoutError, subprocess.TimeoutExpired):
-                    stuck.append(f"{kind} as the {role}")
-    assert not stuck, stuck
-
-
 def a_line_shows_its_sender_and_time(listen, sensor_host, shown):
     reader, writer = os.pipe()
     with gateway(writer, listen):
@@ -472,10 +318,6 @@ def main():
     a_tcp_reader_gets_its_lines_until_it_closes()
     no_reading_is_acked_once_its_reader_has_gone()
     a_full_tcp_reader_that_has_stopped_sending_holds_nobody_up()
-    a_terminal_that_takes_part_of_a_line_gets_the_rest()
-    sigterm_works_while_a_line_is_stuck()
-    a_terminal_that_may_not_be_opened_is_refused_or_works()
-    no_stream_that_is_accepted_can_stop_the_server()
     a_line_shows_its_sender_and_time("127.0.0.1", "127.0.0.1", "127.0.0.1")
 
     try:

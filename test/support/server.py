@@ -55,6 +55,9 @@ class Server:
         self.process.send_signal(by)
         self.wait_for_exit(code, seconds)
 
+    def messages(self):
+        return [line["msg"] for line in self.log]
+
     def assert_last_counts(self, **expected):
         counts = self.log[-1]
         assert counts["msg"] == "counts", counts
