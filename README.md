@@ -269,7 +269,7 @@ Only tested:
   whether its reader has stopped sending. A distant TCP reader is only simulated.
 - The text of a reading's line. No test sends one from a real link-local address.
 - That a picked reading gets its ack promptly, unless the output fails. That a full output holds
-  nobody up, and that SIGTERM works then. test/readings.py checks those on real pipes, files,
+  nobody up, and that SIGTERM works then. The scripts in test/ check those on real pipes, files,
   sockets and terminals.
 - That a terminal which could stop the server is refused. No test uses a console or a serial line.
 - That the timers wake on time, so that an idle server rotates its secret and reports.

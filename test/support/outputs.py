@@ -45,3 +45,12 @@ def assert_lines(output, sensor, first, last):
     assert rest == b""
     session = sensor.session.hex()
     assert found == [(session, number, LARGEST.hex()) for number in range(first, last + 1)]
+
+
+def assert_reading_ends_the_server(server, sensor, number):
+    """Sends the next reading to a server whose output has failed. It gets no ack and no count."""
+    sensor.send(sensor.reading(number, LARGEST))
+    server.wait_for_exit(1)
+    assert not select.select([sensor.sock], [], [], 0)[0]
+    assert server.messages() == ["output failed", "counts"]
+    server.assert_last_counts(readings_delivered=number - 1)
