@@ -1,5 +1,6 @@
 #!/usr/bin/env python3
-"""Gives the built server files as its output, which fill up, are cut short or can't be read."""
+"""Gives the built server files as its output, which are reused, full, cut short or unreadable."""
+import json
 import os
 import resource
 from pathlib import Path
@@ -22,6 +23,25 @@ def append_a_reading(name):
     after = Path(name).read_bytes()
     assert after.startswith(before)
     return after[len(before):], sensor
+
+
+def a_restarted_server_appends_to_its_file_and_knows_no_session():
+    with start_on(appending("reused")) as server:
+        sensor = welcomed_sensor()
+        first_session = sensor.session
+        assert sensor.ack_of(1, b"21.5") == 1
+        server.stop()
+    with start_on(appending("reused")) as server:
+        assert sensor.reply_to(sensor.reading(1, b"21.5")) is None
+        assert sensor.shake_hands() != first_session
+        assert sensor.ack_of(1, b"21.5") == 1
+        server.stop()
+    server.assert_last_counts(sessions_created=1, readings_delivered=1, rejected_no_session=1)
+    lines = map(json.loads, Path("reused").read_bytes().splitlines())
+    assert [(line["session"], line["number"], line["data"]) for line in lines] == [
+        (first_session.hex(), 1, "32312e35"),
+        (sensor.session.hex(), 1, "32312e35"),
+    ]
 
 
 def a_full_disk_ends_the_server():
@@ -48,6 +68,16 @@ def a_restart_ends_the_line_that_a_full_disk_cut_short():
     assert_lines(*append_a_reading("empty"), 1, 1)
 
 
+def a_cut_line_is_left_alone_until_a_reading_is_delivered():
+    Path("untouched").write_bytes(b'{"time":')
+    with start_on(appending("untouched")) as server:
+        sensor = welcomed_sensor()
+        assert sensor.check_in() == 0 and sensor.ack_of(2, b"21.5") == 0
+        sensor.say_goodbye()
+        server.stop()
+    assert Path("untouched").read_bytes() == b'{"time":'
+
+
 def a_file_that_may_not_be_read_is_only_appended_to():
     with open("unreadable", "w+b", buffering=0) as file:
         file.write(b"{")
@@ -62,6 +92,8 @@ def a_file_that_may_not_be_read_is_only_appended_to():
 
 
 need_linux()
+a_restarted_server_appends_to_its_file_and_knows_no_session()
 a_full_disk_ends_the_server()
 a_restart_ends_the_line_that_a_full_disk_cut_short()
+a_cut_line_is_left_alone_until_a_reading_is_delivered()
 a_file_that_may_not_be_read_is_only_appended_to()

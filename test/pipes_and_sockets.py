@@ -75,6 +75,18 @@ def a_tcp_reader_gets_its_lines_until_it_closes():
             assert_reading_ends_the_server(server, sensor, last + 1)
 
 
+def a_tcp_reader_that_keeps_sending_gets_each_line_once():
+    reader, writer = tcp_connection()
+    reader.sendall(bytes(10_000))
+    with start_on(writer.detach()), reader.makefile("rb", buffering=0) as lines:
+        sensor = welcomed_sensor()
+        for number in range(1, 6):
+            assert is_delivered(sensor, number)
+            assert_lines(lines.readline(), sensor, number, number)
+            reader.sendall(b"OK\n")
+        assert drain(reader.fileno()) == b""
+
+
 def a_full_tcp_reader_that_has_stopped_sending_holds_nobody_up():
     for resumes in [True, False]:
         reader, writer = tcp_connection()
@@ -126,5 +138,6 @@ need_linux()
 a_pipe_fills_resumes_and_closes()
 sigterm_works_while_a_pipe_is_full()
 a_tcp_reader_gets_its_lines_until_it_closes()
+a_tcp_reader_that_keeps_sending_gets_each_line_once()
 a_full_tcp_reader_that_has_stopped_sending_holds_nobody_up()
 no_reading_is_acked_once_its_reader_has_gone()

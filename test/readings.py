@@ -3,6 +3,7 @@
 import datetime
 import json
 import os
+import signal
 import time
 from pathlib import Path
 
@@ -34,7 +35,16 @@ def a_line_shows_its_sender_and_time(host, sensor_address, shown):
     assert line == {"from": sender, "session": session, "number": 1, "data": "32312e35"}
 
 
+def ctrl_c_stops_the_server_with_a_last_report():
+    _, writer = os.pipe()
+    with start_on(writer) as server:
+        assert welcomed_sensor().ack_of(1, b"21.5") == 1
+        server.stop(by=signal.SIGINT)
+    server.assert_last_counts(live_sessions=1, readings_delivered=1)
+
+
 need_linux()
+ctrl_c_stops_the_server_with_a_last_report()
 readings_that_are_sent_without_waiting_are_all_written_to_a_file()
 a_line_shows_its_sender_and_time("127.0.0.1", "127.0.0.1", shown="127.0.0.1")
 
