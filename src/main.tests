@@ -35,6 +35,50 @@ fn log_since(since: scenarios.Checkpoint) -> List<Text> {
   since.log_lines().map(line => copy (line.cut_text(`"level":`).1 else panic("not JSON: {line}")))
 }
 
+// The fields of a `counts` line.
+data Totals is json.Json {
+  hellos: Int = 0,
+  cookies_issued: Int = 0,
+  sessions_created: Int = 0,
+  live_sessions: Int = 0,
+  replies_unsent: Int = 0,
+  check_ins: Int = 0,
+  readings_delivered: Int = 0,
+  readings_repeated: Int = 0,
+  readings_early: Int = 0,
+  readings_deferred: Int = 0,
+  goodbyes: Int = 0,
+  rejected_malformed: Int = 0,
+  rejected_future_bucket: Int = 0,
+  rejected_expired_bucket: Int = 0,
+  rejected_wrong_tag: Int = 0,
+  rejected_server_full: Int = 0,
+  rejected_network_full: Int = 0,
+  rejected_no_session: Int = 0,
+  rejected_wrong_id: Int = 0,
+  rejected_too_many_ended: Int = 0,
+}
+
+// Reads the log's last line, which has to be the counts, with every field and no other.
+fn last_totals(since: scenarios.Checkpoint) -> Totals {
+  line = copy log_since(since).last() else panic("nothing was logged")
+  fields = line.strip_prefix(`"info","msg":"counts",`) else panic("not the counts: {line}")
+  totals = json.decode<Totals>("\{{fields}") catch e { panic("{e}") }
+  expect json.encode(totals) == "\{{fields}"
+  totals
+}
+
+fn log_before_totals(since: scenarios.Checkpoint) -> List<Text> {
+  var lines = log_since(since)
+  _ = lines.pop()
+  lines
+}
+
+// A `rejected` line, as `log_since` gives it.
+fn warning(reason: Str, packets: Int) -> Text {
+  "\"warn\",\"msg\":\"rejected\",\"reason\":\"{reason}\",\"packets\":{packets}}"
+}
+
 test "a first hello gets a cookie of the sender's own, for the current bucket" {
   with_server(() => {
     cookie = send("ann", first_hello())
@@ -189,9 +233,6 @@ test "a cookie doesn't outlast a restart" {
   })
 }
 
-const no_readings = `"check_ins":0,"readings_delivered":0,"readings_repeated":0,`
-  + `"readings_early":0,"readings_deferred":0,"goodbyes":0,`
-
 test "operators see the totals, and one warning for each reason since the last report" {
   with_server(["--report-every", "2m", "--max-sessions", "1"], () => {
     since = checkpoint()
@@ -206,13 +247,14 @@ test "operators see the totals, and one warning for each reason since the last r
     expect since.log_lines().is_empty()
 
     wait(1m)
+
+    // Only this test spells out the line. The others read it with `last_totals`.
     totals = `"info","msg":"counts","hellos":9,"cookies_issued":2,"sessions_created":1,`
-      + `"live_sessions":1,"replies_unsent":0,`
-      + no_readings
-      + `"rejected_malformed":5,"rejected_future_bucket":0,`
-      + `"rejected_expired_bucket":1,"rejected_wrong_tag":3,"rejected_server_full":1,`
-      + `"rejected_network_full":0,"rejected_no_session":0,"rejected_wrong_id":0,`
-      + `"rejected_too_many_ended":0}`
+      + `"live_sessions":1,"replies_unsent":0,"check_ins":0,"readings_delivered":0,`
+      + `"readings_repeated":0,"readings_early":0,"readings_deferred":0,"goodbyes":0,`
+      + `"rejected_malformed":5,"rejected_future_bucket":0,"rejected_expired_bucket":1,`
+      + `"rejected_wrong_tag":3,"rejected_server_full":1,"rejected_network_full":0,`
+      + `"rejected_no_session":0,"rejected_wrong_id":0,"rejected_too_many_ended":0}`
     expect log_since(since) == [
       `"warn","msg":"rejected","reason":"malformed","packets":5}`,
       `"warn","msg":"rejected","reason":"expired_bucket","packets":1}`,
@@ -240,17 +282,16 @@ test "operators see early cookies, full networks and unsent replies too" {
     expect send("ann", first_hello()).is_empty()
 
     send_sigterm()
-    expect log_since(since) == [
-      `"warn","msg":"rejected","reason":"future_bucket","packets":3}`,
-      `"warn","msg":"rejected","reason":"network_full","packets":2}`,
-      `"info","msg":"counts","hellos":10,"cookies_issued":4,"sessions_created":1,`
-        + `"live_sessions":1,"replies_unsent":1,`
-        + no_readings
-        + `"rejected_malformed":0,"rejected_future_bucket":3,`
-        + `"rejected_expired_bucket":0,"rejected_wrong_tag":0,"rejected_server_full":0,`
-        + `"rejected_network_full":2,"rejected_no_session":0,"rejected_wrong_id":0,`
-        + `"rejected_too_many_ended":0}`,
-    ]
+    expect log_before_totals(since) == [warning("future_bucket", 3), warning("network_full", 2)]
+    expect last_totals(since) == Totals {
+      hellos: 10,
+      cookies_issued: 4,
+      sessions_created: 1,
+      live_sessions: 1,
+      replies_unsent: 1,
+      rejected_future_bucket: 3,
+      rejected_network_full: 2,
+    }
   })
 }
 
@@ -260,7 +301,7 @@ test "an idle session leaves the count of live ones" {
     wait(55s)
     since = checkpoint()
     wait(10s)
-    expect since.was_logged(`"sessions_created":1,"live_sessions":0,`)
+    expect last_totals(since) is Totals { sessions_created: 1, live_sessions: 0, .. }
   })
 }
 
@@ -357,7 +398,7 @@ test "SIGTERM stops the server at once, with a last report" {
     since = checkpoint()
     send_sigterm()
     expect since.exit_codes() == [0] and checkpoint().at - since.at < 1000
-    expect since.was_logged(`"live_sessions":1,`)
+    expect last_totals(since).live_sessions == 1
   })
 }
 
@@ -372,15 +413,20 @@ test "a check-in, a repeated reading and an early one each get an ack and a coun
     }
 
     send_sigterm()
-    expect since.output().is_empty() and since.was_logged(`"hellos":2,`)
-    expect since.was_logged(
-      `"check_ins":3,"readings_delivered":0,"readings_repeated":1,"readings_early":2,`
-    )
+    expect since.output().is_empty()
+    expect last_totals(since) is Totals {
+      hellos: 2,
+      check_ins: 3,
+      readings_delivered: 0,
+      readings_repeated: 1,
+      readings_early: 2,
+      ..,
+    }
   })
 }
 
 test "a reading keeps its session alive, unless it has the wrong sender, id or size" {
-  with_server(["--bucket", "10s", "--idle-buckets", "1"], () => {
+  with_server(["--bucket", "10s", "--idle-buckets", "1", "--report-every", "1h"], () => {
     ann = shake_hands("ann")
     bo = shake_hands("bo")
     wait(10s)
@@ -397,10 +443,10 @@ test "a reading keeps its session alive, unless it has the wrong sender, id or s
     expect send("bo", reading(bo, 0, "")).is_empty()
 
     send_sigterm()
-    expect since.was_logged(`"rejected_malformed":3,`)
-    expect since.was_logged(
-      `"rejected_no_session":1,"rejected_wrong_id":2,"rejected_too_many_ended":0}`
-    )
+    expect log_before_totals(since)
+      == [warning("malformed", 3), warning("no_session", 1), warning("wrong_id", 2)]
+    expect last_totals(since)
+      is Totals { rejected_malformed: 3, rejected_no_session: 1, rejected_wrong_id: 2, .. }
   })
 }
 
@@ -411,8 +457,8 @@ fn with_delivering_server(flags: [Str] = [], scene: fn()) {
   with_server(flags, scene)
 }
 
-// Returns the lines that have been written, each from its sender's port on.
-fn lines_since(since: scenarios.Checkpoint) -> List<Text> {
+// Returns the output's lines, each from its sender's port on.
+fn output_since(since: scenarios.Checkpoint) -> List<Text> {
   since.output().lines().map(line => {
     copy (line.cut_text(`Z","from":"127.0.0.1:`).1 else panic("not a reading: {line}"))
   })
@@ -421,7 +467,8 @@ fn lines_since(since: scenarios.Checkpoint) -> List<Text> {
 const ann_port = 40_001
 const bo_port = 40_002
 
-fn line_of(port: Int, welcome: [u8], number: Int, hex: Str) -> Text {
+// A reading's line, as `output_since` gives it.
+fn expected_line(port: Int, welcome: [u8], number: Int, hex: Str) -> Text {
   "{port}\",\"session\":\"{codec.hex(welcome[4..])}\",\"number\":{number},\"data\":\"{hex}\"}"
 }
 
@@ -431,8 +478,8 @@ test "each reading is written once and in order, and only for its session's own 
     ann = shake_hands("ann")
     expect send("ann", reading(ann, 0, "")) == ack(ann, 0)
     expect send("ann", reading(ann, 1, "21.5")) == ack(ann, 1)
-    var lines: List<Text> = [line_of(ann_port, ann, 1, "32312e35")]
-    expect lines_since(since) == lines
+    var lines: List<Text> = [expected_line(ann_port, ann, 1, "32312e35")]
+    expect output_since(since) == lines
 
     expect send("ann", reading(ann, 1, "99")) == ack(ann, 1)
     expect send("ann", reading(ann, 3, "c")) == ack(ann, 1)
@@ -440,8 +487,8 @@ test "each reading is written once and in order, and only for its session's own 
     expect send("ann", reading(ann, 3, "c")) == ack(ann, 3)
     expect send("ann", reading(ann, 0, "x")) == ack(ann, 3)
     expect send("ann", reading(ann, u64.max_value(), "x")) == ack(ann, 3)
-    lines += [line_of(ann_port, ann, 2, "62"), line_of(ann_port, ann, 3, "63")]
-    expect lines_since(since) == lines
+    lines += [expected_line(ann_port, ann, 2, "62"), expected_line(ann_port, ann, 3, "63")]
+    expect output_since(since) == lines
 
     // Ann reboots.
     expect shake_hands("ann") == ann
@@ -451,25 +498,29 @@ test "each reading is written once and in order, and only for its session's own 
     bo = shake_hands("bo")
     expect send("bo", reading(ann, 4, "d")).is_empty()
     expect send("bo", reading(bo, 1, List.filled(1024, u8(0xff)))) == ack(bo, 1)
-    lines.push(line_of(bo_port, bo, 1, "f".repeat(2048)))
+    lines.push(expected_line(bo_port, bo, 1, "f".repeat(2048)))
 
     expect send("ann", reading(ann, 4, "")[..27]).is_empty()
     expect send("ann", reading(ann, 4, "d".repeat(1025))).is_empty()
     expect send("ann", ack(ann, 3)).is_empty()
 
     send_sigterm()
-    expect since.exit_codes() == [0] and lines_since(since) == lines
-    expect log_since(since) == [
-      `"warn","msg":"rejected","reason":"malformed","packets":3}`,
-      `"warn","msg":"rejected","reason":"no_session","packets":1}`,
-      `"warn","msg":"rejected","reason":"wrong_id","packets":1}`,
-      `"info","msg":"counts","hellos":6,"cookies_issued":3,"sessions_created":2,"live_sessions":2,`
-        + `"replies_unsent":0,"check_ins":2,"readings_delivered":4,"readings_repeated":2,`
-        + `"readings_early":2,"readings_deferred":0,"goodbyes":0,"rejected_malformed":3,`
-        + `"rejected_future_bucket":0,"rejected_expired_bucket":0,"rejected_wrong_tag":0,`
-        + `"rejected_server_full":0,"rejected_network_full":0,"rejected_no_session":1,`
-        + `"rejected_wrong_id":1,"rejected_too_many_ended":0}`,
-    ]
+    expect since.exit_codes() == [0] and output_since(since) == lines
+    expect log_before_totals(since)
+      == [warning("malformed", 3), warning("no_session", 1), warning("wrong_id", 1)]
+    expect last_totals(since) == Totals {
+      hellos: 6,
+      cookies_issued: 3,
+      sessions_created: 2,
+      live_sessions: 2,
+      check_ins: 2,
+      readings_delivered: 4,
+      readings_repeated: 2,
+      readings_early: 2,
+      rejected_malformed: 3,
+      rejected_no_session: 1,
+      rejected_wrong_id: 1,
+    }
   })
 }
 
@@ -487,11 +538,11 @@ test "readings keep a session alive, and the next session's start again at 1" {
     second = shake_hands("ann")
     expect second != first and send("ann", reading(second, 0, "")) == ack(second, 0)
     expect send("ann", reading(second, 1, "b")) == ack(second, 1)
-    expect lines_since(since)
-      == [line_of(ann_port, first, 1, "61"), line_of(ann_port, second, 1, "62")]
+    expect output_since(since)
+      == [expected_line(ann_port, first, 1, "61"), expected_line(ann_port, second, 1, "62")]
 
     send_sigterm()
-    expect since.was_logged(`"rejected_no_session":1,`)
+    expect last_totals(since).rejected_no_session == 1
   })
 }
 
@@ -517,10 +568,14 @@ test "a reading that finds no room isn't kept, and is delivered when it's sent a
 
     expect send("ann", reading(ann, 1, "b")) == ack(ann, 1)
     send_sigterm()
-    expect lines_since(since) == [line_of(ann_port, ann, 1, "62")]
-    expect since.was_logged(
-      `"readings_delivered":1,"readings_repeated":0,"readings_early":0,"readings_deferred":1,`
-    )
+    expect output_since(since) == [expected_line(ann_port, ann, 1, "62")]
+    expect last_totals(since) is Totals {
+      readings_delivered: 1,
+      readings_repeated: 0,
+      readings_early: 0,
+      readings_deferred: 1,
+      ..,
+    }
   })
 }
 
@@ -534,16 +589,20 @@ test "if the output fails, the reading gets no ack and no count, and the server 
     Stdout.write_unbuffered.answer_next(:failed(reason))
     expect send("ann", reading(ann, 2, "b")).is_empty()
     expect since.exit_codes() == [1]
-    [failure, counts] = log_since(since) else panic("not two lines")
-    expect failure == "\"error\",\"msg\":\"output failed\",\"reason\":\"{reason}\"}"
-    expect counts.contains(
-      `"readings_delivered":1,"readings_repeated":0,"readings_early":0,"readings_deferred":0,`
-    )
+    expect log_before_totals(since)
+      == ["\"error\",\"msg\":\"output failed\",\"reason\":\"{reason}\"}"]
+    expect last_totals(since) is Totals {
+      readings_delivered: 1,
+      readings_repeated: 0,
+      readings_early: 0,
+      readings_deferred: 0,
+      ..,
+    }
   })
 }
 
-// The last needn't have a newline.
-fn lines_of(file: [u8]) -> List<List<u8>> {
+// Returns a file's lines. The last needn't have a newline.
+fn split_file(file: [u8]) -> List<List<u8>> {
   if file.is_empty() { return [] }
   (file.strip_suffix("\n") else file).split('\n').map(line => copy line)
 }
@@ -569,8 +628,8 @@ test "whatever the output file already holds, each reading gets a line of its ow
     }
 
     // A reader finds the lines that were there, as they were, and then just the two readings.
-    lines = lines_of(concat([held, since.output()]))
-    expect lines.size == lines_of(held).size + 2 and lines.starts_with(lines_of(held))
+    lines = split_file(concat([held, since.output()]))
+    expect lines.size == split_file(held).size + 2 and lines.starts_with(split_file(held))
     for at, line in lines.last_items(2) {
       expect json.parse(line.utf8_lossy()).at("number").int() == at + 1
     }
@@ -595,23 +654,26 @@ test "a goodbye ends its own session at once and in silence, and nobody else's" 
 
     send_sigterm()
     expect since.exit_codes() == [0]
-    expect lines_since(since) == [line_of(ann_port, ann, 1, "32312e35")]
-    expect log_since(since) == [
-      `"warn","msg":"rejected","reason":"malformed","packets":2}`,
-      `"warn","msg":"rejected","reason":"no_session","packets":3}`,
-      `"warn","msg":"rejected","reason":"wrong_id","packets":1}`,
-      `"info","msg":"counts","hellos":4,"cookies_issued":2,"sessions_created":2,"live_sessions":1,`
-        + `"replies_unsent":0,"check_ins":1,"readings_delivered":1,"readings_repeated":0,`
-        + `"readings_early":0,"readings_deferred":0,"goodbyes":1,"rejected_malformed":2,`
-        + `"rejected_future_bucket":0,"rejected_expired_bucket":0,"rejected_wrong_tag":0,`
-        + `"rejected_server_full":0,"rejected_network_full":0,"rejected_no_session":3,`
-        + `"rejected_wrong_id":1,"rejected_too_many_ended":0}`,
-    ]
+    expect output_since(since) == [expected_line(ann_port, ann, 1, "32312e35")]
+    expect log_before_totals(since)
+      == [warning("malformed", 2), warning("no_session", 3), warning("wrong_id", 1)]
+    expect last_totals(since) == Totals {
+      hellos: 4,
+      cookies_issued: 2,
+      sessions_created: 2,
+      live_sessions: 1,
+      check_ins: 1,
+      readings_delivered: 1,
+      goodbyes: 1,
+      rejected_malformed: 2,
+      rejected_no_session: 3,
+      rejected_wrong_id: 1,
+    }
   })
 }
 
 test "a goodbye frees its place under both limits, and its old cookie can't take that back" {
-  (flag, reason) = each(("--max-sessions", "server_full"), ("--max-per-network", "network_full"))
+  (flag, server_full, network_full) = each(("--max-sessions", 2, 0), ("--max-per-network", 0, 2))
   with_server([flag, "1"], () => {
     since = checkpoint()
     echo = fetch_echo("ann")
@@ -622,7 +684,10 @@ test "a goodbye frees its place under both limits, and its old cookie can't take
     expect send("ann", echo).is_empty()
 
     send_sigterm()
-    expect since.was_logged("\"rejected_{reason}\":2,") and since.was_logged(`"live_sessions":1,`)
+    totals = last_totals(since)
+    expect totals.rejected_server_full == server_full
+      and totals.rejected_network_full == network_full
+    expect totals.live_sessions == 1
   })
 }
 
@@ -643,8 +708,16 @@ test "a sensor that comes back after its goodbye is a newcomer" {
     expect send("ann", reading(second, 1, "b")) == ack(second, 1)
 
     send_sigterm()
-    expect since.was_logged(`"goodbyes":1,`)
-      and since.was_logged(`"rejected_wrong_id":1,"rejected_too_many_ended":0}`)
+    expect last_totals(since) == Totals {
+      hellos: 4,
+      cookies_issued: 2,
+      sessions_created: 2,
+      live_sessions: 1,
+      check_ins: 1,
+      readings_delivered: 3,
+      goodbyes: 1,
+      rejected_wrong_id: 1,
+    }
   })
 }
 
@@ -660,10 +733,13 @@ test "a goodbye with the wrong id doesn't renew a session, and a late one finds 
     expect send("ann", goodbye(ann)).is_empty()
 
     send_sigterm()
-    expect since.was_logged(`"goodbyes":0,`) and since.was_logged(`"live_sessions":0,`)
-    expect since.was_logged(
-      `"rejected_no_session":1,"rejected_wrong_id":1,"rejected_too_many_ended":0}`
-    )
+    expect last_totals(since) == Totals {
+      hellos: 2,
+      cookies_issued: 1,
+      sessions_created: 1,
+      rejected_no_session: 1,
+      rejected_wrong_id: 1,
+    }
   })
 }
 
@@ -681,9 +757,14 @@ test "a cookie that's replayed after a goodbye gets the same session, and no lin
 
     expect send("ann", echo).is_empty()
     send_sigterm()
-    expect lines_since(since) == [line_of(ann_port, ann, 1, "61")]
-    expect since.was_logged(`"sessions_created":1,"live_sessions":0,`)
-    expect since.was_logged(`"goodbyes":3,`) and since.was_logged(`"rejected_expired_bucket":1,`)
+    expect output_since(since) == [expected_line(ann_port, ann, 1, "61")]
+    expect last_totals(since) is Totals {
+      sessions_created: 1,
+      live_sessions: 0,
+      goodbyes: 3,
+      rejected_expired_bucket: 1,
+      ..,
+    }
   })
 }
 
@@ -701,9 +782,9 @@ test "new data under a reopened session's old number is acked and not written" {
     expect send("ann", reading(ann, 2, "99.9")) == ack(ann, 2)
 
     send_sigterm()
-    expect lines_since(since)
-      == [line_of(ann_port, ann, 1, "32312e35"), line_of(ann_port, ann, 2, "39392e39")]
-    expect since.was_logged(`"readings_delivered":2,"readings_repeated":1,`)
+    expect output_since(since)
+      == [expected_line(ann_port, ann, 1, "32312e35"), expected_line(ann_port, ann, 2, "39392e39")]
+    expect last_totals(since) is Totals { readings_delivered: 2, readings_repeated: 1, .. }
   })
 }
 
@@ -722,8 +803,8 @@ test "a forgotten reading can take the number after a check-in, but not the one 
     }
 
     expect send("ann", reading(ann, 2, "c")) == ack(ann, 2)
-    first = line_of(ann_port, ann, 1, if is_overtaken { "62" } else { "61" })
-    expect lines_since(since) == [first, line_of(ann_port, ann, 2, "63")]
+    first = expected_line(ann_port, ann, 1, if is_overtaken { "62" } else { "61" })
+    expect output_since(since) == [first, expected_line(ann_port, ann, 2, "63")]
   })
 }
 
