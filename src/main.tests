@@ -3,8 +3,8 @@
 import net
 import sim
 import server/scenarios { checkpoint, send_sigterm, udp_connect_to, wait }
-import ./sensor { is_welcome }
-import ./scenes/helpers { last_totals, log_since, shake_hands }
+import ./sensor { bucket_of, first_hello, is_welcome }
+import ./scenes/helpers { last_totals, log_since, send, shake_hands }
 
 with scenarios
 
@@ -21,6 +21,31 @@ pub fn with_server(flags: [Str] = [], scene: fn()) {
 pub fn with_delivering_server(flags: [Str] = [], scene: fn()) {
   sim.set_max_delay(0ms)
   with_server(flags, scene)
+}
+
+test "--help names every option" {
+  scenarios.run(main, autostart: false, () => {
+    help = scenarios.run_command("--help")
+    expect help.exit_code == 0
+    options = "--listen --bucket --buckets-per-secret --idle-buckets --max-sessions "
+      + "--max-per-network --report-every"
+    for option in options.words() { expect help.stdout.contains("{option} ") }
+  })
+}
+
+test "an option that's missing or out of range is named on standard error" {
+  (flags, option) = each(("", "--listen"), ("--listen 127.0.0.1:8090 --bucket 999ms", "--bucket"))
+  scenarios.run(main, autostart: false, () => {
+    refused = scenarios.run_command(flags)
+    expect refused.exit_code == 2 and refused.stderr.contains(option) and refused.stdout.is_empty()
+  })
+}
+
+test "a bucket needn't be a whole number of seconds" {
+  with_server(["--bucket", "1500ms"], () => {
+    wait(3s)
+    expect bucket_of(send("ann", first_hello())) == 2
+  })
 }
 
 test "a setting that would break a rule is refused" {

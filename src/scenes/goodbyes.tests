@@ -153,6 +153,34 @@ test "a cookie that's replayed after a goodbye gets the same session, and no lin
   })
 }
 
+test "a late second hello undoes a goodbye, and a late goodbye ends the reopened session" {
+  with_delivering_server(["--max-sessions", "1", "--max-per-network", "1"], () => {
+    since = checkpoint()
+    echo = fetch_echo("ann")
+    ann = send("ann", echo)
+    expect send("ann", reading(ann, 1, "a")) == ack(ann, 1)
+    expect send("ann", goodbye(ann)).is_empty()
+
+    expect send("ann", echo) == ann and shake_hands("bo").is_empty()
+    expect send("ann", goodbye(ann)).is_empty() and send("ann", reading(ann, 0, "")).is_empty()
+
+    bo = shake_hands("bo")
+    expect is_welcome(bo) and send("bo", goodbye(bo)).is_empty()
+    expect shake_hands("ann") == ann and send("ann", reading(ann, 0, "")) == ack(ann, 1)
+
+    send_sigterm()
+    expect last_totals(since) is Totals {
+      sessions_created: 2,
+      live_sessions: 1,
+      goodbyes: 3,
+      rejected_server_full: 1,
+      rejected_network_full: 0,
+      rejected_no_session: 1,
+      ..,
+    }
+  })
+}
+
 test "new data under a reopened session's old number is acked and not written" {
   with_delivering_server(() => {
     since = checkpoint()
