@@ -15,6 +15,12 @@ const config = Config {
   limits: Limits { idle_buckets: 100_000, max_sessions: 100, max_per_network: 100, max_ended: 100 },
 }
 
+const unreliable_network = fake_net.Faults {
+  losses_per_1000: 100,
+  duplicates_per_1000: 200,
+  max_datagram_delay_ms: 80,
+}
+
 // What the honest sensors have done, as they saw it. Each is known by its address and port.
 type Diary {
   overheard: List<List<u8>> = [],  // the second hellos that a thief could put together
@@ -66,8 +72,17 @@ fn Client.receive(self) -> List<u8> {
   packet
 }
 
-// Echoes each cookie twice, as if the first echo had been lost.
-fn Client.shake_hands(self) {
+// Shakes hands once, and returns the welcome. It needs a network that works, and the diary isn't
+// told.
+fn Client.fetch_welcome(self) -> List<u8> {
+  @send(first_hello())
+  @send(second_hello(@receive()))
+  @receive()
+}
+
+// A handshake that copes with lost and doubled packets, and may get no session. It echoes each
+// cookie twice, as if the first echo had been lost, and notes what happens in the diary.
+fn Client.try_noted_handshake(self) {
   @send(first_hello())
   for _ in 0..4 {
     reply = @receive()
@@ -123,15 +138,11 @@ test "at every step, only the senders who echoed valid cookies have sessions" {
 
   sim.always(only_echoers_have_sessions, () => with_server(() => {
     _ = tasks.sleep(1900ms)  // The secret changes during the handshakes.
-    fake_net.Network.set_faults(fake_net.Faults {
-      losses_per_1000: 100,
-      duplicates_per_1000: 200,
-      max_datagram_delay_ms: 80,
-    })
+    fake_net.Network.set_faults(unreliable_network)
 
     simulate(() => {
       _ = tasks.all(
-        () => tasks.map_index(2, i => honest[i].shake_hands()),
+        () => tasks.map_index(2, i => honest[i].try_noted_handshake()),
         () => tasks.map_index(2, i => thieves[i].replay_overheard_cookies()),
         () => forger.flood(),
         () => latecomer.echo_too_late(),
@@ -140,7 +151,7 @@ test "at every step, only the senders who echoed valid cookies have sessions" {
 
     // Once the network is well, each honest sensor gets in, and has only ever seen one id.
     fake_net.Network.set_faults(fake_net.no_faults)
-    for _ in 0..3 { _ = tasks.map_index(2, i => honest[i].shake_hands()) }
+    for _ in 0..3 { _ = tasks.map_index(2, i => honest[i].try_noted_handshake()) }
     expect session_owners() == Set.of([honest[0].endpoint, honest[1].endpoint])
     expect Honest.welcomes.size == 2
     expect Set.of(Honest.welcomes.map(((sensor, _)) => sensor)) == session_owners()
@@ -165,7 +176,7 @@ test "on an IPv6 socket, each IPv4 address and each /64 has a quota of its own"
   with_server("::", () => {
     for (address, gets_in) in addresses {
       client = Client(address)
-      client.shake_hands()
+      client.try_noted_handshake()
       expect session_owners().has(client.endpoint) == gets_in
       expect Honest.welcomes.any(((sensor, _)) => sensor == client.endpoint) == gets_in
     }
@@ -178,7 +189,7 @@ test "a reply that can't be sent is counted, and the server carries on" {
     Udp.reply.answer_next(each(:refused, :timed_out))
     client.send(first_hello())
     expect client.receive().is_empty() and SharedGateway.counts.replies_unsent == 1
-    client.shake_hands()
+    client.try_noted_handshake()
     expect session_owners() == Set.of([client.endpoint])
   })
 }
@@ -198,7 +209,7 @@ fn socket_with_datagram_from_zeros(packet: [u8]) -> net.Socket {
 test "a datagram that's forged to come from [::]:0 is counted, and the server carries on"
     with Datagrams = fake_net.FakeDatagrams {} {
   client = Client("192.0.2.1")
-  with_server(() => client.shake_hands())
+  with_server(() => client.try_noted_handshake())
   earlier = copy SharedGateway.counts
 
   var buffer = List<u8>()
@@ -222,7 +233,7 @@ test "a reply that's stuck doesn't hold up the next sensor" {
   next = Client("192.0.2.2")
   with_server(() => simulate(replay: "lost_request(Udp.reply, 1)", () => {
     stuck.send(first_hello())
-    next.shake_hands()
+    next.try_noted_handshake()
     expect session_owners() == Set.of([next.endpoint])
   }))
 }
@@ -282,12 +293,6 @@ fn lines_are_in_order_and_cover_the_acks() -> Bool {
   Reader.acks.all((session, number) => number <= (last.get(session) else 0))
 }
 
-fn Client.open_session(self) -> List<u8> {
-  @send(first_hello())
-  @send(second_hello(@receive()))
-  @receive()
-}
-
 // Sends readings 1 to `last`, and goes on from each ack, until they're delivered or it runs out of
 // tries. Returns the highest ack.
 fn Client.deliver(self, welcome: [u8], last: u64, tries: Int) -> u64 {
@@ -311,13 +316,9 @@ test "whatever fails, the lines are whole and in order, and no ack is ahead of t
   sensors = [Client("192.0.2.1"), Client("192.0.2.2")]
   thief = Client("192.0.2.1")
   sim.always(lines_are_in_order_and_cover_the_acks, () => with_server(() => {
-    welcomes = sensors.map(sensor => sensor.open_session())
-    expect is_welcome(thief.open_session())
-    fake_net.Network.set_faults(fake_net.Faults {
-      losses_per_1000: 100,
-      duplicates_per_1000: 200,
-      max_datagram_delay_ms: 80,
-    })
+    welcomes = sensors.map(sensor => sensor.fetch_welcome())
+    expect is_welcome(thief.fetch_welcome())
+    fake_net.Network.set_faults(unreliable_network)
 
     simulate(() => {
       _ = tasks.all(
@@ -351,13 +352,13 @@ test "while a line is stuck, everyone is answered, and it's delivered once it's 
   ann = Client("192.0.2.1")
   bo = Client("192.0.2.2")
   with_server(() => {
-    ann_welcome = ann.open_session()
+    ann_welcome = ann.fetch_welcome()
     for data in ["1", "something else"] {
       ann.send(reading(ann_welcome, 1, data))
       expect ann.receive() == ack(ann_welcome, 0)
     }
 
-    bo_welcome = bo.open_session()
+    bo_welcome = bo.fetch_welcome()
     bo.send(reading(bo_welcome, 1, "1"))
     expect bo.receive() == ack(bo_welcome, 0) and Reader.bytes.size == 10
 
@@ -376,7 +377,7 @@ test "a server that's told to stop finishes the line that it has begun"
   sim.set_max_delay(0ms)
   ann = Client("192.0.2.1")
   with_server(() => {
-    ann.send(reading(ann.open_session(), 1, "1"))
+    ann.send(reading(ann.fetch_welcome(), 1, "1"))
     expect not ann.receive().is_empty() and Reader.bytes.size == 10
   })
 
@@ -388,7 +389,7 @@ test "a line that's stuck is still finished and counted if its sensor says goodb
   sim.set_max_delay(0ms)
   ann = Client("192.0.2.1")
   with_server(() => {
-    welcome = ann.open_session()
+    welcome = ann.fetch_welcome()
     ann.send(reading(welcome, 1, "1"))
     expect ann.receive() == ack(welcome, 0)
     ann.send(goodbye(welcome))
@@ -411,10 +412,10 @@ test "a line for a distant TCP reader that has stopped sending only counts once 
   bo = Client("192.0.2.2")
   has_closed = each(false, true)
   with_server(tcp_output: connection.id(), () => {
-    welcome = ann.open_session()
+    welcome = ann.fetch_welcome()
     for _ in 0..200 { Net.unacked_bytes.answer_next(135) }  // That lasts for about 100 ms.
     ann.send(reading(welcome, 1, "1"))
-    expect ann.receive() == ack(welcome, 0) and is_welcome(bo.open_session())
+    expect ann.receive() == ack(welcome, 0) and is_welcome(bo.fetch_welcome())
     if has_closed { Sockets.peer_address.answer_next(none) }
 
     _ = tasks.sleep(1s)
@@ -435,7 +436,7 @@ test "however goodbyes and replays cross, no session is doubled, and none ends b
   stayer = Client("192.0.2.1")
   leavers = [Client("192.0.2.1"), Client("192.0.2.2")]
   with_server(() => {
-    kept = stayer.open_session()
+    kept = stayer.fetch_welcome()
     echoes = leavers.map(leaver => {
       leaver.send(first_hello())
       second_hello(leaver.receive())
@@ -446,11 +447,7 @@ test "however goodbyes and replays cross, no session is doubled, and none ends b
       leavers[i].receive()
     })
 
-    fake_net.Network.set_faults(fake_net.Faults {
-      losses_per_1000: 100,
-      duplicates_per_1000: 200,
-      max_datagram_delay_ms: 80,
-    })
+    fake_net.Network.set_faults(unreliable_network)
 
     sim.always(
       () => no_session_is_stolen_or_doubled(stayer.endpoint),
