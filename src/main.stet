@@ -13,6 +13,7 @@ import ./gateway { Interval, Config, Gateway }
 import ./output
 import ./serve { SharedGateway }
 import ./sessions { Limits, SessionCount }
+import ./terminals { StandardStream }
 
 // The claims of `answer_next_datagram` cover all that's sent, and all that the gateway is asked.
 // The rest only find out whether a TCP output's reader has closed.
@@ -35,7 +36,7 @@ claim never uses SharedGateway.begin_line except [serve.write_due_line]
 claim never uses SharedGateway.end_line except [serve.write_due_line]
 
 // The limits let it edit its standard streams by their paths, but it only tries opening them.
-claim never uses files except [files.read, output.is_blocking_terminal]
+claim never uses files except [files.read, StandardStream.is_blocking_terminal]
 
 // Between its start and its end, only the reports and the changes of secret write to the log.
 claim never uses Log except [
@@ -79,18 +80,16 @@ fn Options.config(self) -> Config {
 
 fn log_address(address: LogLine) { logging.info("listening", [("address", address)]) }
 
-fn refuse_terminal(stream: LogLine) -> u8 {
-  io.report(1, "gateway: {stream} is a terminal that could block, so use a file or a pipe")
+fn refuse_terminal(stream: StandardStream) -> u8 {
+  io.report(1, "gateway: {stream.title} is a terminal that could block, so use a file or a pipe")
 }
 
 // The exit code is 2 for a bad option, and 1 for any other failure.
 fn main() -> u8 {
   options = cli.read<Options>("gateway") catch e { return cli.report(e) }
-  if output.is_blocking_terminal(:output, "/dev/stdout") {
-    return refuse_terminal("standard output")
+  for stream in StandardStream.all {
+    if stream.is_blocking_terminal() { return refuse_terminal(stream) }
   }
-
-  if output.is_blocking_terminal(:error, "/dev/stderr") { return refuse_terminal("standard error") }
 
   _serving = serving.begin()
   socket = net.listen_udp(options.listen.host, options.listen.port) catch e {

@@ -5,7 +5,6 @@ import net
 import sockets { Sockets }
 import system { FsError, Stdout }
 import tasks
-import unix { FileInfo, Stream, Terminal }
 
 pub type Outcome = written | no_room | failed(FsError)
 
@@ -20,20 +19,6 @@ const max_line_wait = 1ms
 // keeping up takes far less than a pause, so the first tries have none.
 const tries_without_pause = 100
 const pause_between_tries = 1ms
-
-// The runtime avoids waiting for a terminal by opening it again. If it can't, a write to a full one
-// blocks every task. Ask before `serving.begin`, after which no terminal can be opened by its path.
-pub fn is_blocking_terminal(stream: Stream, path: Path) -> Bool {
-  Terminal.is_terminal(stream)
-    and (is_dev_tty(path) or Exec.open_stream(path, :writes) is not :ok(_))
-}
-
-// The runtime never opens this one again. These are its numbers on Linux.
-fn is_dev_tty(path: Path) -> Bool {
-  FileInfo.stat(:path(path), follow: true) is :ok(device)
-    and device.major == 5
-    and device.minor == 0
-}
 
 // Whether the output is a file whose last line has no newline, as a write that failed can leave it.
 pub fn ends_mid_line() -> Bool {
