@@ -10,7 +10,6 @@ import sockets
 import tasks
 import ./cookies { BucketCount }
 import ./gateway { Interval, Config, Gateway }
-import ./output
 import ./serve { SharedGateway }
 import ./sessions { Limits, SessionCount }
 import ./terminals { StandardStream }
@@ -101,7 +100,7 @@ fn main() -> u8 {
     with SharedGateway = Gateway.new(options.config(), Clock.monotonic()) {
       log_address(options.listen.line_with_port(port))
       ending = tasks.cancel_when(
-        () => serve.run(socket, output.tcp_connection(), options.report_every),
+        () => serve.run(socket, options.report_every),
         () => { _ = Signal.wait_for_term() },
       )
       match ending {

@@ -7,8 +7,10 @@ import tasks
 import ./cookies { Sender }
 import ./counts
 import ./gateway { Gateway }
-import ./output
+import ./output { Output }
+import ./output_file
 import ./sessions { SessionId }
+import ./tcp_reader { TcpReader }
 
 // No datagram is larger. With a smaller limit, the runtime would drop the long ones unseen.
 const max_datagram_size = 65_536
@@ -135,21 +137,24 @@ fn answer_datagrams(socket: net.Socket) {
 }
 
 // Writes the line that's due, if there is one. Returns why the output failed, if it did.
-fn write_due_line(connection: net.ConnId?, edit is_first_line: Bool) -> FsError? {
+fn write_due_line(edit stdout: Output) -> FsError? {
   // What's written is the line of the reading that the gateway handed out, once at most. A newline
   // goes before it exactly if an earlier run's last line was found to lack one.
   claim before Stdout.write_unbuffered(bytes, _) {
     last SharedGateway.begin_line returned some(delivery)
       and last Clock.now returned arrived
-      and if output.ends_mid_line returned true {
+      and if output_file.ends_mid_line returned true {
         bytes == ['\n'] + delivery.line(arrived).bytes
       } else {
         bytes == delivery.line(arrived).bytes
       }
   }
 
-  claim before output.ends_mid_line() { old is_first_line }
-  claim is_first_line == (old is_first_line and not (SharedGateway.end_line(:written) returned _))
+  // The file is only looked at until a line has been written, and a TCP reader is never forgotten.
+  claim before output_file.ends_mid_line() { not (old stdout.has_taken_a_line) }
+  claim stdout.has_taken_a_line
+    == (old stdout.has_taken_a_line or SharedGateway.end_line(:written) returned _)
+  claim stdout.tcp_reader == old stdout.tcp_reader
 
   claim SharedGateway.begin_line.calls.size == 1 and Stdout.write_unbuffered.calls.size <= 1
   claim never uses Stdout except [Stdout.write_unbuffered]
@@ -160,31 +165,29 @@ fn write_due_line(connection: net.ConnId?, edit is_first_line: Bool) -> FsError?
   claim before SharedGateway.end_line(outcome) {
     last Stdout.write_unbuffered returned answer
       and (outcome is :written)
-        == (answer is :done and not (output.did_reader_miss_line returned true))
+        == (answer is :done and not (TcpReader.follow_up_line returned :missed))
       and (outcome is :no_room) == (answer is :canceled | :timed_out)
   }
 
   // Nor does one cover a line on a TCP connection before it's known whether the reader missed it.
   claim before SharedGateway.end_line(outcome) {
-    if outcome is :written and connection is some(tcp) {
-      last output.did_reader_miss_line(tcp) returned false
+    if outcome is :written and (old stdout.tcp_reader) is some(reader) {
+      last TcpReader.follow_up_line(reader) returned :taken
     }
   }
 
-  claim before output.did_reader_miss_line(_) { Stdout.write_unbuffered returned :done }
+  claim before TcpReader.follow_up_line(_) { Stdout.write_unbuffered returned :done }
 
   // The server stops if the output has failed, and not because it's full.
   claim (result is not none)
-    == (output.did_reader_miss_line returned true
+    == (TcpReader.follow_up_line returned :missed
       or any Stdout.write_unbuffered(_) returned answer {
         answer is not :done | :canceled | :timed_out
       })
 
   delivery = SharedGateway.begin_line() else return none
-  var line = delivery.line(Clock.now())
-  if is_first_line and output.ends_mid_line() { line.insert(0, "\n") }
-  outcome = output.write_line(line, connection, when_stuck: () => line_was_tried.wake_all())
-  if outcome is :written { is_first_line = false }
+  line = delivery.line(Clock.now())
+  outcome = stdout.write_line(line, when_stuck: () => line_was_tried.wake_all())
   SharedGateway.end_line(outcome)
   if outcome is :failed(reason) { return reason }
   line_was_tried.wake_all()
@@ -193,15 +196,15 @@ fn write_due_line(connection: net.ConnId?, edit is_first_line: Bool) -> FsError?
 
 // This has a task of its own, so that datagrams are still answered while a line is stuck. Returns
 // why the output failed, or none if it's canceled.
-fn write_lines(connection: net.ConnId?) -> FsError? {
+fn write_lines() -> FsError? {
   claim last write_due_line returned result
   claim before write_due_line(_) {
     every write_due_line(_) returned failure { failure is none }
   }
 
-  var is_first_line = true
+  var stdout = Output.new()
   loop {
-    if write_due_line(connection, edit is_first_line) is some(reason) { return reason }
+    if write_due_line(edit stdout) is some(reason) { return reason }
     if line_is_due.wait() is not :woke { return none }
   }
 }
@@ -238,7 +241,7 @@ fn finish_line_or_quit() {
 
 pub type Ending = canceled | socket_failed | output_failed
 
-pub fn run(socket: net.Socket, tcp_output: net.ConnId?, report_interval: Duration) -> Ending {
+pub fn run(socket: net.Socket, report_interval: Duration) -> Ending {
   claim before SharedGateway.report(time) { Clock.monotonic returned time }
   claim never uses Stdout except [write_due_line]
 
@@ -255,7 +258,7 @@ pub fn run(socket: net.Socket, tcp_output: net.ConnId?, report_interval: Duratio
       answer_datagrams(socket)
       finish_line_or_quit()
     },
-    () => write_lines(tcp_output),
+    write_lines,
     advance_each_bucket,
     () => report_every(report_interval),
   )

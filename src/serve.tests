@@ -1,6 +1,7 @@
 // These tests serve on a simulated network, where they can see inside the gateway.
 import addr { Endpoint }
 import codec
+import exec { Exec }
 import fake_net
 import json
 import sim
@@ -48,9 +49,15 @@ with fake_net,
 
 fn listen(host: net.Host = "127.0.0.1") -> net.Socket { net.listen_udp(host, 9000) }
 
+// Runs the server, whose output is a TCP connection if it's given one.
+fn run_on(socket: net.Socket, tcp_output: net.ConnId? = none) -> Ending {
+  Exec.standard_stream.answer_next(if tcp_output is some(id) { :ok(id) } else { :failed(:other) })
+  run(socket, report_interval: 1m)
+}
+
 fn with_server(host: net.Host = "127.0.0.1", tcp_output: net.ConnId? = none, clients: fn()) {
   socket = listen(host)
-  tasks.cancel_when(clients, () => { _ = run(socket, tcp_output, report_interval: 1m) })
+  tasks.cancel_when(clients, () => { _ = run_on(socket, tcp_output) })
 }
 
 data Client { endpoint: Endpoint, socket: net.Socket }
@@ -225,7 +232,7 @@ test "a datagram that's forged to come from [::]:0 is counted, and the server ca
 
 test "a socket that fails ends the server" {
   Udp.receive.answer_next(:closed)
-  expect run(listen(), tcp_output: none, report_interval: 1m) == :socket_failed
+  expect run_on(listen()) == :socket_failed
 }
 
 test "a reply that's stuck doesn't hold up the next sensor" {
