@@ -1,4 +1,6 @@
 // All of the server's state, and what each datagram does to it. Nothing here waits.
+part gateway_terms
+
 import ./cookies { Bucket, BucketCount, Cookie, Issuer, Sender }
 import ./counts { Counts, add_one }
 import ./deliveries { Delivery }
@@ -14,9 +16,11 @@ pub data Config { bucket_length: Interval, buckets_per_secret: BucketCount, limi
 // The output takes one line at a time, so this is the only reading that the server ever holds.
 type Line = idle | due(Delivery) | writing(Delivery)
 
-// With `ack_later`, the reading's line is due. Its ack comes from `ack`, once that has been tried.
-// A goodbye that's accepted gets `no_reply`.
-pub type Answer = reply(List<u8>) | ack_later(SessionId) | no_reply
+// What the gateway makes of a packet that it doesn't reject.
+pub type Answer =
+  | reply(List<u8>)
+  | ack_later(SessionId)  // The reading's line is due. Once that's been tried, `ack` has the reply.
+  | goodbye_accepted      // Its session has ended, and there's no reply.
 
 pub type Gateway {
   config: Config,
@@ -137,198 +141,6 @@ pub fn Gateway.new(config: Config, now: MonotonicTime) -> Gateway {
   }
 }
 
-// Buckets follow the monotonic clock, so setting the date can't bring an old cookie back.
-fn Gateway.bucket_at(self, now: MonotonicTime) -> Int {
-  claim if now >= @started {
-    length = @config.bucket_length.micros()
-    result * length <= (now - @started).micros() < (result + 1) * length
-  }
-
-  (now - @started) / @config.bucket_length
-}
-
-pub fn Gateway.next_bucket_at(self, now: MonotonicTime) -> MonotonicTime {
-  @started + @config.bucket_length * (@bucket_at(now) + 1)
-}
-
-// Moves on to the bucket that `now` is in.
-pub fn Gateway.advance(edit self, now: MonotonicTime) {
-  claim @issuer.bucket == max(old @issuer.bucket, @bucket_at(now))
-  claim every owner, session in @sessions.live { (old @sessions.live).get(owner) == session }
-  claim every owner: Sender, cookie_bucket: Bucket {
-    if @has_accepted(owner, cookie_bucket) { (old self).has_accepted(owner, cookie_bucket) }
-  }
-
-  bucket = @bucket_at(now)
-  if bucket <= @issuer.bucket { return }
-  @issuer.advance(u64(bucket))
-  @sessions.expire(@issuer.bucket)
-}
-
-fn Gateway.reply_to(edit self, sender: Sender, packet: [u8]) -> Answer {
-  // These are the hardest parts of `answer`'s claims, which are easier while time stands still.
-  claim identical(@issuer, old @issuer) and identical(@counts.rejections, old @counts.rejections)
-  claim if fails reason { reason == @reason_to_reject(sender, packet) }
-  claim if succeeds and result is :reply(reply) and reply[3] == 4 {
-    @is_valid_echo(sender, packet) and @is_replay(sender, packet)
-  }
-
-  claim every owner: Sender, cookie_bucket: Bucket {
-    if @has_accepted(owner, cookie_bucket) and not (old self).has_accepted(owner, cookie_bucket) {
-      owner == sender
-        and @is_valid_echo(sender, packet)
-        and packet.be64(4) is some(echoed)
-        and cookie_bucket <= echoed
-    }
-  }
-
-  request = wire.decode_request(packet) else fail Rejection.malformed
-  match request {
-    :first_hello => {
-      add_one(edit @counts.hellos)
-      add_one(edit @counts.cookies_issued)
-      :reply(wire.encode_reply(:cookie(@issuer.issue(sender))))
-    }
-    :second_hello(cookie) => {
-      add_one(edit @counts.hellos)
-      verified = @issuer.verify(sender, cookie)
-      is_new = not @sessions.live.has(sender) and @sessions.to_reopen(verified) is none
-      id = @sessions.admit(verified, @issuer.bucket)
-      if is_new { add_one(edit @counts.sessions_created) }
-      :reply(wire.encode_reply(:welcome(id)))
-    }
-    :reading(reading) => @take_reading(sender, reading)
-    :goodbye(id) => {
-      @sessions.end(sender, id, @issuer.bucket)
-      add_one(edit @counts.goodbyes)
-      :no_reply
-    }
-  }
-}
-
-fn Gateway.take_reading(edit self, sender: Sender, reading: wire.Reading) -> Answer {
-  last_delivered = @sessions.renew(sender, reading.session, @issuer.bucket)
-  if reading.data.is_empty() {
-    add_one(edit @counts.check_ins)
-  } else if reading.number <= last_delivered {
-    add_one(edit @counts.readings_repeated)
-  } else if reading.number - last_delivered > 1 {
-    add_one(edit @counts.readings_early)
-  } else if @line is not :idle {
-    add_one(edit @counts.readings_deferred)
-  } else {
-    @line = :due(Delivery {
-      sender,
-      session: reading.session,
-      number: reading.number,
-      data: copy reading.data,
-    })
-
-    return :ack_later(reading.session)
-  }
-
-  :reply(wire.encode_reply(:ack(reading.session, last_delivered)))
-}
-
-// These read the bytes themselves, so that the claims below cover the decoder too.
-spec fn is_hello(packet: [u8], kind: u8) -> Bool {
-  packet.size == 20 and packet.starts_with(['S', 'G', 1, kind])
-}
-
-spec fn is_reading(packet: [u8]) -> Bool {
-  28 <= packet.size <= 28 + 1024 and packet.starts_with(['S', 'G', 1, 5])
-}
-
-spec fn is_goodbye(packet: [u8]) -> Bool {
-  packet.size == 20 and packet.starts_with(['S', 'G', 1, 7])
-}
-
-spec fn has_id(packet: [u8], id: SessionId) -> Bool {
-  packet.be64(4) == id.high and packet.be64(12) == id.low
-}
-
-spec fn is_ack_of(reply: [u8], session: sessions.Session) -> Bool {
-  reply.size == 28
-    and reply.starts_with(['S', 'G', 1, 6])
-    and has_id(reply, session.id)
-    and reply.be64(20) == session.last_delivered
-}
-
-// Whether the packet is a second hello, with a cookie that's valid for this sender.
-spec fn Gateway.is_valid_echo(self, sender: Sender, packet: [u8]) -> Bool {
-  is_hello(packet, kind: 3)
-    and packet.be64(4) is some(bucket)
-    and packet.be64(12) is some(tag)
-    and @issuer.accepts(sender, Cookie { bucket, tag })
-}
-
-// The reason that README.md gives for a packet, if it was rejected.
-spec fn Gateway.reason_to_reject(self, sender: Sender, packet: [u8]) -> Rejection {
-  if is_reading(packet) or is_goodbye(packet) {
-    session = @sessions.live.get(sender) else return :no_session
-    return if has_id(packet, session.id) { :too_many_ended } else { :wrong_id }
-  }
-
-  if not is_hello(packet, kind: 3) { return :malformed }
-  bucket = packet.be64(4) else return :malformed
-  if bucket > @issuer.bucket { return :future_bucket }
-  if bucket + 1 < @issuer.bucket { return :expired_bucket }
-  if not @is_valid_echo(sender, packet) { return :wrong_tag }
-  if @sessions.live.size == @config.limits.max_sessions { :server_full } else { :network_full }
-}
-
-// Whether the sender has a session that lasts into this bucket.
-spec fn Gateway.has_session(self, sender: Sender, bucket: Bucket) -> Bool {
-  @sessions.live.get(sender) is some(session)
-    and bucket <= session.last_seen + @config.limits.idle_buckets
-}
-
-// Whether the packet is a reading with the id of the sender's own session, which is still live.
-spec fn Gateway.is_own_reading(self, sender: Sender, packet: [u8], bucket: Bucket) -> Bool {
-  is_reading(packet)
-    and @has_session(sender, bucket)
-    and @sessions.live.get(sender) is some(session)
-    and has_id(packet, session.id)
-}
-
-// The same, for a goodbye.
-spec fn Gateway.is_own_goodbye(self, sender: Sender, packet: [u8], bucket: Bucket) -> Bool {
-  is_goodbye(packet)
-    and @has_session(sender, bucket)
-    and @sessions.live.get(sender) is some(session)
-    and has_id(packet, session.id)
-}
-
-// The sender's session, be it live or ended and not yet forgotten.
-spec fn Gateway.remembered(self, sender: Sender) -> sessions.Session? {
-  @sessions.live.get(sender) else @sessions.ended.get(sender)
-}
-
-// Whether that session was given for the sender's cookie of this bucket, or for a newer one.
-spec fn Gateway.has_accepted(self, sender: Sender, cookie_bucket: Bucket) -> Bool {
-  @remembered(sender) is some(session) and cookie_bucket <= session.newest_cookie
-}
-
-spec fn Gateway.is_replay(self, sender: Sender, packet: [u8]) -> Bool {
-  is_hello(packet, kind: 3) and packet.be64(4) is some(bucket) and @has_accepted(sender, bucket)
-}
-
-spec type Row = unfit | check_in | repeated | early | next
-
-// The row of README.md's table of readings that a packet fits.
-spec fn Gateway.row_of(self, sender: Sender, packet: [u8], bucket: Bucket) -> Row {
-  if not @is_own_reading(sender, packet, bucket) { return :unfit }
-  session = @sessions.live.get(sender) else return :unfit
-  number = packet.be64(20) else return :unfit
-  if packet.size == 28 { return :check_in }
-  if number == session.last_delivered + 1 { return :next }
-  if number > session.last_delivered { :early } else { :repeated }
-}
-
-spec fn one_if(condition: Bool) -> Int {
-  if condition { 1 } else { 0 }
-}
-
 // Returns the answer to a datagram, or none if it's rejected.
 pub fn Gateway.answer(edit self, sender: Sender, packet: [u8], now: MonotonicTime) -> Answer? {
   // A cookie is judged by the bucket that `now` is in.
@@ -349,8 +161,7 @@ pub fn Gateway.answer(edit self, sender: Sender, packet: [u8], now: MonotonicTim
       and @is_replay(sender, packet)
       and reply.size == 20
       and reply.starts_with(['S', 'G', 1, 4])
-      and reply.be64(4) == session.id.high
-      and reply.be64(12) == session.id.low
+      and has_id(reply, session.id)
   }
 
   // No packet can end or replace a session before it's idle, except its own goodbye.
@@ -365,12 +176,12 @@ pub fn Gateway.answer(edit self, sender: Sender, packet: [u8], now: MonotonicTim
 
   // That ends it, and gets no reply. It's only rejected if the session still has a valid cookie,
   // and the ended ones are at their limit.
-  claim if result is some(:no_reply) {
+  claim if result is some(:goodbye_accepted) {
     (old self).is_own_goodbye(sender, packet, @issuer.bucket) and not @sessions.live.has(sender)
   }
 
   claim if (old self).is_own_goodbye(sender, packet, @issuer.bucket)
-      and result is not some(:no_reply) {
+      and result is not some(:goodbye_accepted) {
     result is none
       and @sessions.ended.size == @config.limits.max_ended
       and @sessions.live.get(sender) is some(session)
@@ -382,7 +193,7 @@ pub fn Gateway.answer(edit self, sender: Sender, packet: [u8], now: MonotonicTim
   claim every owner, session in @sessions.ended {
     (old @sessions.ended).get(owner) == session
       or (owner == sender
-        and result is some(:no_reply)
+        and result is some(:goodbye_accepted)
         and (old @sessions.live).get(owner) == session)
   }
 
@@ -429,7 +240,7 @@ pub fn Gateway.answer(edit self, sender: Sender, packet: [u8], now: MonotonicTim
       and match result {
         some(:reply(reply)) => is_ack_of(reply, session)
         some(:ack_later(id)) => id == session.id
-        some(:no_reply) | none => false
+        some(:goodbye_accepted) | none => false
       }
   }
 
@@ -460,7 +271,7 @@ pub fn Gateway.answer(edit self, sender: Sender, packet: [u8], now: MonotonicTim
   // time changes. Nor does a goodbye that's rejected.
   claim if not @is_valid_echo(sender, packet)
       and not (old self).is_own_reading(sender, packet, @issuer.bucket)
-      and result is not some(:no_reply) {
+      and result is not some(:goodbye_accepted) {
     identical(self, Gateway { ..(old self), issuer: @issuer, sessions: @sessions, counts: @counts })
       and if @issuer.bucket == old @issuer.bucket {
         identical(@issuer, old @issuer) and identical(@sessions, old @sessions)
@@ -480,7 +291,7 @@ pub fn Gateway.answer(edit self, sender: Sender, packet: [u8], now: MonotonicTim
         and not (old self).has_session(sender, @issuer.bucket)
         and not (old self).is_replay(sender, packet)
     )
-  claim @counts.goodbyes == old @counts.goodbyes + one_if(result is some(:no_reply))
+  claim @counts.goodbyes == old @counts.goodbyes + one_if(result is some(:goodbye_accepted))
   claim every reason: Rejection {
     @counts.rejected(reason)
       == (old @counts).rejected(reason)
@@ -523,6 +334,71 @@ pub fn Gateway.answer(edit self, sender: Sender, packet: [u8], now: MonotonicTim
     add_one(edit @counts.rejections.get_or_insert(reason, 0))
     return none
   }
+}
+
+fn Gateway.reply_to(edit self, sender: Sender, packet: [u8]) -> Answer {
+  // These are the hardest parts of `answer`'s claims, which are easier while time stands still.
+  claim identical(@issuer, old @issuer) and identical(@counts.rejections, old @counts.rejections)
+  claim if fails reason { reason == @reason_to_reject(sender, packet) }
+  claim if succeeds and result is :reply(reply) and reply[3] == 4 {
+    @is_valid_echo(sender, packet) and @is_replay(sender, packet)
+  }
+
+  claim every owner: Sender, cookie_bucket: Bucket {
+    if @has_accepted(owner, cookie_bucket) and not (old self).has_accepted(owner, cookie_bucket) {
+      owner == sender
+        and @is_valid_echo(sender, packet)
+        and packet.be64(4) is some(echoed)
+        and cookie_bucket <= echoed
+    }
+  }
+
+  request = wire.decode_request(packet) else fail Rejection.malformed
+  match request {
+    :first_hello => {
+      add_one(edit @counts.hellos)
+      add_one(edit @counts.cookies_issued)
+      :reply(wire.encode_reply(:cookie(@issuer.issue(sender))))
+    }
+    :second_hello(cookie) => {
+      add_one(edit @counts.hellos)
+      verified = @issuer.verify(sender, cookie)
+      is_new = not @sessions.live.has(sender) and @sessions.to_reopen(verified) is none
+      id = @sessions.admit(verified, @issuer.bucket)
+      if is_new { add_one(edit @counts.sessions_created) }
+      :reply(wire.encode_reply(:welcome(id)))
+    }
+    :reading(reading) => @take_reading(sender, reading)
+    :goodbye(id) => {
+      @sessions.end(sender, id, @issuer.bucket)
+      add_one(edit @counts.goodbyes)
+      :goodbye_accepted
+    }
+  }
+}
+
+fn Gateway.take_reading(edit self, sender: Sender, reading: wire.Reading) -> Answer {
+  last_delivered = @sessions.renew(sender, reading.session, @issuer.bucket)
+  if reading.data.is_empty() {
+    add_one(edit @counts.check_ins)
+  } else if reading.number <= last_delivered {
+    add_one(edit @counts.readings_repeated)
+  } else if reading.number - last_delivered > 1 {
+    add_one(edit @counts.readings_early)
+  } else if @line is not :idle {
+    add_one(edit @counts.readings_deferred)
+  } else {
+    @line = :due(Delivery {
+      sender,
+      session: reading.session,
+      number: reading.number,
+      data: copy reading.data,
+    })
+
+    return :ack_later(reading.session)
+  }
+
+  :reply(wire.encode_reply(:ack(reading.session, last_delivered)))
 }
 
 // Returns the reading whose line is due, if there is one. The caller has to call `end_line`.
@@ -611,6 +487,34 @@ pub fn Gateway.count_unsent_reply(edit self) {
   claim @counts == Counts { ..(old @counts), replies_unsent: old @counts.replies_unsent + 1 }
 
   add_one(edit @counts.replies_unsent)
+}
+
+// Buckets follow the monotonic clock, so setting the date can't bring an old cookie back.
+fn Gateway.bucket_at(self, now: MonotonicTime) -> Int {
+  claim if now >= @started {
+    length = @config.bucket_length.micros()
+    result * length <= (now - @started).micros() < (result + 1) * length
+  }
+
+  (now - @started) / @config.bucket_length
+}
+
+pub fn Gateway.next_bucket_at(self, now: MonotonicTime) -> MonotonicTime {
+  @started + @config.bucket_length * (@bucket_at(now) + 1)
+}
+
+// Moves on to the bucket that `now` is in.
+pub fn Gateway.advance(edit self, now: MonotonicTime) {
+  claim @issuer.bucket == max(old @issuer.bucket, @bucket_at(now))
+  claim every owner, session in @sessions.live { (old @sessions.live).get(owner) == session }
+  claim every owner: Sender, cookie_bucket: Bucket {
+    if @has_accepted(owner, cookie_bucket) { (old self).has_accepted(owner, cookie_bucket) }
+  }
+
+  bucket = @bucket_at(now)
+  if bucket <= @issuer.bucket { return }
+  @issuer.advance(u64(bucket))
+  @sessions.expire(@issuer.bucket)
 }
 
 // Logs the counts as they stand at `now`.

@@ -204,7 +204,7 @@ fn Trial.say_goodbye(edit self, who: Who, welcome: [u8]) {
     expect answer is none
     @tally.increment(:too_many_ended)
   } else {
-    expect answer is some(:no_reply)
+    expect answer is some(:goodbye_accepted)
     @ended.push(@sessions.remove(at))
     @tally.increment(:goodbye)
   }
@@ -221,7 +221,7 @@ fn Trial.answer_reading(edit self, who: Who, packet: [u8], room: Room) -> (List<
 
   match answer {
     none => (none, due)
-    some(:no_reply) => panic("a reading was taken for a goodbye")
+    some(:goodbye_accepted) => panic("a reading was taken for a goodbye")
     some(:reply(bytes)) => (bytes, due)
     some(:ack_later(id)) => (@gateway.ack(who.sender(), id), due)
   }
@@ -420,7 +420,7 @@ fn Gateway.fill_ended_sessions(edit self, now: MonotonicTime) {
   for port in 1..=@config.limits.max_ended {
     other = Sender { address: :v4(9), port: u16(port) }
     welcome = @shake_hands(other, now)
-    expect @answer(other, goodbye(welcome), now) is some(:no_reply)
+    expect @answer(other, goodbye(welcome), now) is some(:goodbye_accepted)
   }
 }
 
@@ -431,10 +431,10 @@ test "with no room for another ended session, a goodbye works once its cookies h
   ann_goodbye = goodbye(gateway.shake_hands(Who.ann.sender(), started))
   gateway.fill_ended_sessions(started + 4s)
 
-  expect gateway.answer(Who.ann.sender(), ann_goodbye, started + 6s) is some(:no_reply)
+  expect gateway.answer(Who.ann.sender(), ann_goodbye, started + 6s) is some(:goodbye_accepted)
   bo_goodbye = goodbye(gateway.shake_hands(Who.bo.sender(), started + 6s))
   expect gateway.answer(Who.bo.sender(), bo_goodbye, started + 8s - 1us) is none
-  expect gateway.answer(Who.bo.sender(), bo_goodbye, started + 8s) is some(:no_reply)
+  expect gateway.answer(Who.bo.sender(), bo_goodbye, started + 8s) is some(:goodbye_accepted)
   expect gateway.counts.rejected(:too_many_ended) == 1 and gateway.sessions.live.is_empty()
 }
 

@@ -82,7 +82,7 @@ fn answer_next_datagram(socket: net.Socket, edit packet: List<u8>) -> Bool {
         :reply(reply) => bytes == reply
         :ack_later(id) =>
           last SharedGateway.ack(sender_of(peer), id) returned some(ack) and bytes == ack
-        :no_reply => false
+        :goodbye_accepted => false
       }
   }
 
@@ -117,7 +117,7 @@ fn answer_next_datagram(socket: net.Socket, edit packet: List<u8>) -> Bool {
   reply = match take answer {
     :reply(bytes) => bytes
     :ack_later(id) => ack_after_line(sender, id) else return true
-    :no_reply => return true
+    :goodbye_accepted => return true
   }
 
   // There's no second try, since a sensor that gets no reply sends its packet again.
