@@ -1,5 +1,8 @@
 // All of the server's state, and what each datagram does to it. Nothing here waits.
-part gateway_terms
+//
+// Start at `Gateway.answer`. Its claims are spelled out in gateway_rules.stet, in the terms that
+// gateway_terms.stet defines.
+part gateway_rules, gateway_terms
 
 import ./cookies { Bucket, BucketCount, Cookie, Issuer, Sender }
 import ./counts { Counts, add_one }
@@ -34,36 +37,9 @@ pub type Gateway {
   claim @sessions.limits == @config.limits
   claim @issuer.buckets_per_secret == @config.buckets_per_secret
 
-  // A session ends once it has been idle for `idle_buckets` whole buckets.
-  claim every _, session in @sessions.live {
-    session.last_seen <= @issuer.bucket <= session.last_seen + @config.limits.idle_buckets
-  }
-
-  claim every _, session in @sessions.live { session.newest_cookie <= session.last_seen }
-
-  // One that has said goodbye is forgotten as soon as its cookies have expired.
-  claim every _, session in @sessions.ended {
-    session.newest_cookie <= @issuer.bucket <= session.newest_cookie + 1
-  }
-
-  // Until a cookie expires, nothing makes the gateway forget that it was accepted.
+  // The buckets keep their start and length and never go back, so an expired cookie stays expired.
   claim every method {
-    every sender: Sender, cookie_bucket: Bucket {
-      if (old self).has_accepted(sender, cookie_bucket) and @issuer.bucket <= cookie_bucket + 1 {
-        @has_accepted(sender, cookie_bucket)
-      }
-    }
-  }
-
-  // No timer or report ends or replaces a session early, and `answer` says which packets do.
-  claim every method except [answer, reply_to] {
-    every owner, session in old @sessions.live {
-      if @issuer.bucket <= session.last_seen + @config.limits.idle_buckets {
-        @sessions.live.get(owner) is some(kept)
-          and kept.id == session.id
-          and kept.last_seen >= session.last_seen
-      }
-    }
+    @config == old @config and @started == old @started and @issuer.bucket >= old @issuer.bucket
   }
 
   // Nothing spoils a valid cookie before the bucket after its own has ended.
@@ -75,6 +51,33 @@ pub type Gateway {
     }
   }
 
+  // Until a cookie expires, nothing makes the gateway forget that it was accepted.
+  claim every method {
+    every sender: Sender, cookie_bucket: Bucket {
+      if (old self).has_accepted(sender, cookie_bucket) and @issuer.bucket <= cookie_bucket + 1 {
+        @has_accepted(sender, cookie_bucket)
+      }
+    }
+  }
+
+  // A live session expires once it has been idle for `idle_buckets` whole buckets.
+  claim every _, session in @sessions.live {
+    session.last_seen <= @issuer.bucket <= session.last_seen + @config.limits.idle_buckets
+  }
+
+  claim every _, session in @sessions.live { session.newest_cookie <= session.last_seen }
+
+  // No timer or report removes or replaces a session early, and `answer` says which packets do.
+  claim every method except [answer, reply_to] {
+    every owner, session in old @sessions.live {
+      if @issuer.bucket <= session.last_seen + @config.limits.idle_buckets {
+        @sessions.live.get(owner) is some(kept)
+          and kept.id == session.id
+          and kept.last_seen >= session.last_seen
+      }
+    }
+  }
+
   // Only a packet creates or renews a session, and `answer` says which packets do.
   claim every method except [answer, reply_to, take_reading] {
     every owner, session in @sessions.live {
@@ -82,6 +85,11 @@ pub type Gateway {
         and earlier.id == session.id
         and earlier.last_seen == session.last_seen
     }
+  }
+
+  // An ended session is forgotten as soon as its cookies have expired.
+  claim every _, session in @sessions.ended {
+    session.newest_cookie <= @issuer.bucket <= session.newest_cookie + 1
   }
 
   // Only a packet or the end of a line changes what's kept of an ended session.
@@ -107,11 +115,6 @@ pub type Gateway {
   // Only a packet makes a line due, and no timer or report disturbs one.
   claim every method except [answer, reply_to, take_reading, begin_line, end_line] {
     @line == old @line
-  }
-
-  // The buckets never move or go back, so an expired cookie stays expired.
-  claim every method {
-    @config == old @config and @started == old @started and @issuer.bucket >= old @issuer.bucket
   }
 
 pub fn Gateway.new(config: Config, now: MonotonicTime) -> Gateway {
@@ -143,184 +146,46 @@ pub fn Gateway.new(config: Config, now: MonotonicTime) -> Gateway {
 
 // Returns the answer to a datagram, or none if it's rejected.
 pub fn Gateway.answer(edit self, sender: Sender, packet: [u8], now: MonotonicTime) -> Answer? {
-  // A cookie is judged by the bucket that `now` is in.
+  // A packet is judged by the bucket that `now` is in.
   claim @issuer.bucket == max(old @issuer.bucket, @bucket_at(now))
 
-  // No session is created or renewed, except the sender's own, by a valid cookie or its reading.
-  claim every owner, session in @sessions.live {
-    (old @sessions.live).get(owner) == session
-      or (owner == sender and @is_valid_echo(sender, packet))
-      or (owner == sender and (old self).is_own_reading(sender, packet, @issuer.bucket))
-  }
+  // Handshakes
+  claim @gives_each_hello_a_cookie(sender, packet, result)
+  claim @welcomes_valid_echoes_if_room(sender, packet, result)
+  claim @welcomes_only_valid_echoes(sender, packet, result)
+  claim @gives_replays_their_session(old self, sender, packet, result)
+  claim @accepts_only_echoed_cookies(old self, sender, packet)
 
-  // Nobody is welcomed without a valid cookie and a session. From then on, that packet is a replay.
-  claim if result is some(:reply(reply)) and reply[3] == 4 {
-    @is_valid_echo(sender, packet)
-      and @sessions.live.get(sender) is some(session)
-      and session.last_seen == @issuer.bucket
-      and @is_replay(sender, packet)
-      and reply.size == 20
-      and reply.starts_with(['S', 'G', 1, 4])
-      and has_id(reply, session.id)
-  }
+  // Sessions
+  claim @renews_only_own_session(old self, sender, packet)
+  claim @keeps_live_sessions(old self, sender, packet)
+  claim @ignores_strangers(old self, sender, packet, result)
 
-  // No packet can end or replace a session before it's idle, except its own goodbye.
-  claim every owner, session in old @sessions.live {
-    if @issuer.bucket <= session.last_seen + @config.limits.idle_buckets
-        and not (owner == sender and (old self).is_own_goodbye(sender, packet, @issuer.bucket)) {
-      @sessions.live.get(owner) is some(kept)
-        and kept.id == session.id
-        and kept.last_seen >= session.last_seen
-    }
-  }
+  // Readings
+  claim @acks_own_readings(old self, sender, packet, result)
+  claim @makes_only_next_readings_due(old self, sender, packet, result)
 
-  // That ends it, and gets no reply. It's only rejected if the session still has a valid cookie,
-  // and the ended ones are at their limit.
-  claim if result is some(:goodbye_accepted) {
-    (old self).is_own_goodbye(sender, packet, @issuer.bucket) and not @sessions.live.has(sender)
-  }
+  // Goodbyes
+  claim @accepts_only_own_goodbyes(old self, sender, packet, result)
+  claim @accepts_own_goodbyes_if_room(old self, sender, packet, result)
+  claim @keeps_ended_sessions_as_they_were(old self, sender, result)
 
-  claim if (old self).is_own_goodbye(sender, packet, @issuer.bucket)
-      and result is not some(:goodbye_accepted) {
-    result is none
-      and @sessions.ended.size == @config.limits.max_ended
-      and @sessions.live.get(sender) is some(session)
-      and (old @sessions.live).get(sender) == session
-      and @issuer.bucket <= session.newest_cookie + 1
-  }
-
-  // Nothing else adds to the ended sessions, or changes one.
-  claim every owner, session in @sessions.ended {
-    (old @sessions.ended).get(owner) == session
-      or (owner == sender
-        and result is some(:goodbye_accepted)
-        and (old @sessions.live).get(owner) == session)
-  }
-
-  // A replay never gets a second session or sets the readings back, even after a goodbye.
-  claim if (old self).is_replay(sender, packet) and result is not none {
-    @sessions.live.get(sender) is some(session)
-      and (old self).remembered(sender) is some(earlier)
-      and session.id == earlier.id
-      and session.last_delivered == earlier.last_delivered
-  }
-
-  // Only a cookie that's accepted makes any packet a replay.
-  claim every owner: Sender, cookie_bucket: Bucket {
-    if @has_accepted(owner, cookie_bucket) and not (old self).has_accepted(owner, cookie_bucket) {
-      owner == sender
-        and @is_valid_echo(sender, packet)
-        and packet.be64(4) is some(echoed)
-        and cookie_bucket <= echoed
-    }
-  }
-
-  // A valid cookie is only turned away if its sender has no session, and there's no room for one.
-  claim if @is_valid_echo(sender, packet) {
-    match result {
-      some(answer) => answer is :reply(reply) and reply[3] == 4
-      none => not @sessions.live.has(sender) and not @sessions.has_room_for(sender)
-    }
-  }
-
-  // A first hello always gets a cookie, which is valid as soon as it's echoed.
-  claim if is_hello(packet, kind: 1) {
-    result is some(:reply(reply))
-      and reply.size == 20
-      and reply.starts_with(['S', 'G', 1, 2])
-      and reply.be64(4) == @issuer.bucket
-      and reply.be64(12) is some(tag)
-      and @issuer.accepts(sender, Cookie { bucket: @issuer.bucket, tag })
-  }
-
-  // A session's own reading always renews it, and is acked with its last delivered number.
-  claim if (old self).is_own_reading(sender, packet, @issuer.bucket) {
-    @sessions.live.get(sender) is some(session)
-      and session.last_seen == @issuer.bucket
-      and match result {
-        some(:reply(reply)) => is_ack_of(reply, session)
-        some(:ack_later(id)) => id == session.id
-        some(:goodbye_accepted) | none => false
-      }
-  }
-
-  // A line falls due exactly if the reading is next and no other is under way. It has the packet's
-  // own sender, id, number and data.
-  claim if (old self).row_of(sender, packet, @issuer.bucket) is :next and (old @line) is :idle {
-    result is some(:ack_later(_))
-      and @line is :due(delivery)
-      and delivery.sender == sender
-      and has_id(packet, delivery.session)
-      and packet.be64(20) == delivery.number
-      and delivery.data == packet[28..]
-  } else {
-    result is not some(:ack_later(_)) and @line == old @line
-  }
-
-  // Only those three get a reply, so two servers can't be set to answer each other.
-  claim if result is some(:reply(_) | :ack_later(_)) {
-    is_hello(packet, kind: 1)
-      or @is_valid_echo(sender, packet)
-      or (old self).is_own_reading(sender, packet, @issuer.bucket)
-  }
-
+  // Replies
+  claim @replies_only_to_requests(old self, sender, packet, result)
   claim if result is some(:reply(reply)) { reply.size <= packet.size }
-  claim if result is some(:ack_later(_)) { 28 <= packet.size }
+  claim if result is some(:ack_later(_)) { 28 <= packet.size }  // An ack has 28 bytes.
 
-  // Without a valid cookie or its sender's id, a packet changes nothing but the counts and what its
-  // time changes. Nor does a goodbye that's rejected.
-  claim if not @is_valid_echo(sender, packet)
-      and not (old self).is_own_reading(sender, packet, @issuer.bucket)
-      and result is not some(:goodbye_accepted) {
-    identical(self, Gateway { ..(old self), issuer: @issuer, sessions: @sessions, counts: @counts })
-      and if @issuer.bucket == old @issuer.bucket {
-        identical(@issuer, old @issuer) and identical(@sessions, old @sessions)
-      }
-  }
+  // Counts
+  claim @counts_hellos(old self, packet)
+  claim @counts_cookies(old self, packet)
+  claim @counts_new_sessions(old self, sender, packet)
+  claim @counts_readings(old self, sender, packet)
+  claim @counts_goodbyes(old self, result)
+  claim @counts_rejections(old self, sender, packet, result)
+  claim @counts_nothing_else(old self)
 
   // A packet adds no line to the log, unless it's the first to find that a new bucket has begun.
   claim never uses Log except [Issuer.advance]
-
-  // Each packet is counted once, and a rejected one under its true reason.
-  claim @counts.hellos
-    == old @counts.hellos + one_if(is_hello(packet, kind: 1) or is_hello(packet, kind: 3))
-  claim @counts.cookies_issued == old @counts.cookies_issued + one_if(is_hello(packet, kind: 1))
-  claim @counts.sessions_created
-    == old @counts.sessions_created + one_if(
-      @sessions.live.has(sender)
-        and not (old self).has_session(sender, @issuer.bucket)
-        and not (old self).is_replay(sender, packet)
-    )
-  claim @counts.goodbyes == old @counts.goodbyes + one_if(result is some(:goodbye_accepted))
-  claim every reason: Rejection {
-    @counts.rejected(reason)
-      == (old @counts).rejected(reason)
-        + one_if(result is none and reason == @reason_to_reject(sender, packet))
-  }
-
-  // A reading whose line is due is counted by `end_line`.
-  claim {
-    row = (old self).row_of(sender, packet, @issuer.bucket)
-    @counts.check_ins == old @counts.check_ins + one_if(row is :check_in)
-      and @counts.readings_repeated == old @counts.readings_repeated + one_if(row is :repeated)
-      and @counts.readings_early == old @counts.readings_early + one_if(row is :early)
-      and @counts.readings_deferred
-        == old @counts.readings_deferred + one_if(row is :next and (old @line) is not :idle)
-  }
-
-  // Nothing else is noted among the counts, such as who the sender was.
-  claim @counts == Counts {
-    ..(old @counts),
-    hellos: @counts.hellos,
-    cookies_issued: @counts.cookies_issued,
-    sessions_created: @counts.sessions_created,
-    check_ins: @counts.check_ins,
-    readings_repeated: @counts.readings_repeated,
-    readings_early: @counts.readings_early,
-    readings_deferred: @counts.readings_deferred,
-    goodbyes: @counts.goodbyes,
-    rejections: @counts.rejections,
-  }
 
   @advance(now)
 
@@ -344,14 +209,7 @@ fn Gateway.reply_to(edit self, sender: Sender, packet: [u8]) -> Answer {
     @is_valid_echo(sender, packet) and @is_replay(sender, packet)
   }
 
-  claim every owner: Sender, cookie_bucket: Bucket {
-    if @has_accepted(owner, cookie_bucket) and not (old self).has_accepted(owner, cookie_bucket) {
-      owner == sender
-        and @is_valid_echo(sender, packet)
-        and packet.be64(4) is some(echoed)
-        and cookie_bucket <= echoed
-    }
-  }
+  claim @accepts_only_echoed_cookies(old self, sender, packet)
 
   request = wire.decode_request(packet) else fail Rejection.malformed
   match request {
@@ -420,31 +278,8 @@ pub fn Gateway.is_writing(self) -> Bool { @line is :writing(_) }
 
 // Takes in what became of the line that was begun. Unless it was written, its reading is forgotten.
 pub fn Gateway.end_line(edit self, outcome: Outcome) {
-  // A session moves on exactly if its own line has been written, and then to that line's number.
-  claim every owner, earlier in old @sessions.live {
-    @sessions.live.get(owner) is some(session)
-      and if outcome is :written
-          and (old @line) is :writing(delivery)
-          and delivery.sender == owner
-          and delivery.session == earlier.id {
-            session.last_delivered == delivery.number
-          } else {
-            session.last_delivered == earlier.last_delivered
-          }
-  }
-
-  // So does one that has said goodbye meanwhile, or it could repeat the line once it's reopened.
-  claim every owner, session in @sessions.ended {
-    (old @sessions.ended).get(owner) is some(earlier)
-      and if outcome is :written
-          and (old @line) is :writing(delivery)
-          and delivery.sender == owner
-          and delivery.session == earlier.id {
-            session == sessions.Session { ..earlier, last_delivered: delivery.number }
-          } else {
-            session == earlier
-          }
-  }
+  claim @moves_on_written_live_session(old self, outcome)
+  claim @moves_on_written_ended_session(old self, outcome)
 
   claim if (old @line) is :writing(_) {
     @line is :idle
@@ -470,7 +305,7 @@ pub fn Gateway.end_line(edit self, outcome: Outcome) {
   @line = :idle
 }
 
-// Returns the session's ack as it stands, or none if that session has ended.
+// Returns the session's ack as it stands, or none if that session is no longer live.
 pub fn Gateway.ack(self, sender: Sender, id: SessionId) -> List<u8>? {
   claim if @sessions.live.get(sender) is some(session) and session.id == id {
     result is some(reply) and is_ack_of(reply, session)

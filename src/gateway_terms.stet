@@ -1,5 +1,5 @@
-// The terms that the gateway's claims use. They share no code with what they check, and they read a
-// packet's bytes themselves, so that the claims cover wire.stet too.
+// The terms that the gateway's claims use. They read a packet's bytes themselves, so that the
+// claims cover wire.stet too.
 part of gateway
 
 spec fn is_hello(packet: [u8], kind: u8) -> Bool {
