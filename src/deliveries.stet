@@ -7,9 +7,9 @@ import ./sessions { SessionId }
 pub data Delivery { sender: Sender, session: SessionId, number: u64, data: List<u8> }
 
 // No field can hold a character that JSON would have to escape.
-pub fn Delivery.line(self, arrived: Moment) -> Text {
+pub fn Delivery.line(self, handled: Moment) -> Text {
   id = codec.hex(concat([@session.high.be_bytes(), @session.low.be_bytes()]))
-  "\{\"time\":\"{time.format_ms(arrived)}\",\"from\":\"{sender_text(@sender)}\","
+  "\{\"time\":\"{time.format_ms(handled)}\",\"from\":\"{sender_text(@sender)}\","
     + "\"session\":\"{id}\",\"number\":{@number},\"data\":\"{codec.hex(@data)}\"}\n"
 }
 

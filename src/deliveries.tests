@@ -28,9 +28,9 @@ data Fields is json.Json { time: Text, from: Text, session: Text, number: u64, d
 
 test "whatever the reading, it's one line of JSON from which its data can be read back" (
   delivery: Delivery,
-  arrived: Moment,
+  handled: Moment,
 ) {
-  line = delivery.line(arrived)
+  line = delivery.line(handled)
   expect line.find('\n') == line.size - 1
   fields = json.decode_strict<Fields>(line)
   expect fields.number == delivery.number and codec.from_hex(fields.data) == delivery.data

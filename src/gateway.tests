@@ -28,9 +28,9 @@ table Who | address: u32 | port: u16 {
 
 fn Who.sender(self) -> Sender { Sender { address: :v4(@address), port: @port } }
 
-// Returns the reply to a datagram whose line isn't due.
+// Returns the reply to a datagram that's either answered at once or rejected.
 fn Gateway.exchange(edit self, sender: Sender, packet: [u8], now: MonotonicTime) -> List<u8>? {
-  :reply(bytes) = try @answer(sender, packet, now) else panic("a line is due")
+  :reply(bytes) = try @answer(sender, packet, now) else panic("it was accepted with no reply")
   bytes
 }
 

@@ -15,7 +15,7 @@ import ./sessions { Limits, SessionCount }
 import ./terminals { StandardStream }
 
 // The claims of `answer_next_datagram` cover all that's sent, and all that the gateway is asked.
-// The rest only find out whether a TCP output's reader has closed.
+// Apart from opening the socket, the other exceptions only watch a TCP output's reader.
 claim never uses network except [
   net.listen_udp,
   LocalPort,
@@ -28,8 +28,8 @@ claim never uses network except [
 
 claim never uses SharedGateway.answer except [serve.answer_next_datagram]
 
-// Those of `write_due_line` cover all of the output but --help, and all that the gateway hears of
-// it.
+// The claims of `write_due_line` cover all of the output but --help, and all that the gateway hears
+// of it.
 claim never uses Stdout except [serve.write_due_line, cli.read, cli.report]
 claim never uses SharedGateway.begin_line except [serve.write_due_line]
 claim never uses SharedGateway.end_line except [serve.write_due_line]

@@ -1,4 +1,4 @@
-// Why a packet gets no reply. Operators see these names in the log.
+// Why a packet is rejected. Operators see these names in the log.
 pub type Rejection =
   | malformed       // It's not a hello, a reading or a goodbye.
   | future_bucket   // Its cookie's bucket hasn't begun.

@@ -53,7 +53,8 @@ fn sender_of(peer: net.Peer) -> Sender {
 }
 
 // Has the line that's due written, if there's room, and then returns its session's ack. Returns
-// none if the server is stopping, as it is once the output has failed.
+// none if the session has expired, or if the server is stopping, as it is once the output has
+// failed.
 fn ack_after_line(sender: Sender, id: SessionId) -> List<u8>? {
   line_is_due.wake_all()
   if line_was_tried.wait() is not :woke { return none }
@@ -73,7 +74,7 @@ fn answer_next_datagram(socket: net.Socket, edit packet: List<u8>) -> Bool {
       and after Udp.receive(_) returned _ { Clock.monotonic called }
   }
 
-  // Its answer goes back to that sender, unchanged.
+  // The gateway's answer goes back to the datagram's sender, unchanged.
   claim before Udp.reply(_, to, bytes) {
     last Udp.receive returned :ok(_, peer)
       and to == peer
@@ -86,7 +87,7 @@ fn answer_next_datagram(socket: net.Socket, edit packet: List<u8>) -> Bool {
       }
   }
 
-  // Each happens once at most, and neither is skipped.
+  // A datagram is judged once and answered once at most, and neither step is skipped.
   claim SharedGateway.answer.calls.size <= 1 and Udp.reply.calls.size <= 1
   claim Udp.receive.calls.size == 1
   claim never uses network except [Udp.receive, Udp.reply]
@@ -142,11 +143,11 @@ fn write_due_line(edit stdout: Output) -> FsError? {
   // goes before it exactly if an earlier run's last line was found to lack one.
   claim before Stdout.write_unbuffered(bytes, _) {
     last SharedGateway.begin_line returned some(delivery)
-      and last Clock.now returned arrived
+      and last Clock.now returned handled
       and if output_file.ends_mid_line returned true {
-        bytes == ['\n'] + delivery.line(arrived).bytes
+        bytes == ['\n'] + delivery.line(handled).bytes
       } else {
-        bytes == delivery.line(arrived).bytes
+        bytes == delivery.line(handled).bytes
       }
   }
 
@@ -169,7 +170,7 @@ fn write_due_line(edit stdout: Output) -> FsError? {
       and (outcome is :no_room) == (answer is :canceled | :timed_out)
   }
 
-  // Nor does one cover a line on a TCP connection before it's known whether the reader missed it.
+  // No ack covers a line on a TCP connection before it's known whether the reader missed it.
   claim before SharedGateway.end_line(outcome) {
     if outcome is :written and (old stdout.tcp_reader) is some(reader) {
       last TcpReader.follow_up_line(reader) returned :taken
@@ -211,7 +212,7 @@ fn write_lines() -> FsError? {
 
 // Keeps the schedule while no datagrams arrive. `answer` doesn't rely on this being on time.
 fn advance_each_bucket() {
-  // The gateway is never moved ahead of the clock, which would end its cookies early.
+  // The gateway is never moved ahead of the clock, which would expire its cookies early.
   claim before SharedGateway.advance(time) { last Clock.monotonic returned time }
 
   loop {

@@ -434,7 +434,7 @@ test "a line for a distant TCP reader that has stopped sending only counts once 
   expect Stdout.out.count(byte => byte == '\n') == 1
 }
 
-// Each of the three has echoed one cookie, and the first never says goodbye.
+// Three sensors have each echoed one cookie, and `stayer` never says goodbye.
 fn no_session_is_stolen_or_doubled(stayer: Endpoint) -> Bool {
   session_owners().has(stayer) and SharedGateway.counts.sessions_created == 3
 }

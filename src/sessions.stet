@@ -1,4 +1,7 @@
-// The live sessions. Opening one takes a `Verified`, which only a valid cookie can produce.
+// The live sessions, and the ended ones that are still remembered. Opening one takes a `Verified`,
+// which only a valid cookie can produce.
+//
+// A session *ends* only by its goodbye. One that's idle for too long *expires*, and is forgotten.
 import addr { Addr }
 import ./cookies { Bucket, BucketCount, Sender, Verified }
 import ./rejections { Rejection }
@@ -68,7 +71,7 @@ pub type Sessions {
   pub readonly live: Map<Sender, Session> = Map(),
   count_by_network: Map<Addr, Int> = Map(),
 
-  // A session that's ended early is kept until its cookies expire, so that a replay of one can't
+  // A session that has said goodbye is kept until its cookies expire, so that a replay of one can't
   // open a second session. It takes no place under the limits on live ones.
   pub readonly ended: Map<Sender, Session> = Map(),
 }
@@ -220,7 +223,7 @@ pub fn Sessions.end(edit self, sender: Sender, id: SessionId, bucket: Bucket) {
   @live.swap_remove(sender)
 }
 
-// Notes that a reading's line has been written. Its session may have ended while that went on.
+// Notes that a reading's line has been written. Its session may have ended or expired meanwhile.
 pub fn Sessions.note_delivery(edit self, sender: Sender, id: SessionId, number: u64) {
   if edit @live.get(sender) is some(session) and session.id == id {
     session.last_delivered = number
@@ -231,8 +234,8 @@ pub fn Sessions.note_delivery(edit self, sender: Sender, id: SessionId, number: 
   }
 }
 
-// Ends the sessions that have been idle for `idle_buckets` whole buckets, as `bucket` begins, and
-// forgets the ended ones whose cookies have expired.
+// As `bucket` begins, forgets the live sessions that have been idle for `idle_buckets` whole
+// buckets, and the ended ones whose cookies have expired.
 pub fn Sessions.expire(edit self, bucket: Bucket) {
   claim every sender, session in @live { (old @live).get(sender) == session }
   claim every sender, session in old @live {

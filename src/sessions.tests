@@ -32,7 +32,7 @@ test "an IPv4 address or an IPv6 /64 can't take more than its share" {
   expect sessions.refusal("192.0.2.1:1") is none
 }
 
-test "a session that ends gives its place back, and leaves nothing behind" {
+test "a session that expires gives its place back, and leaves nothing behind" {
   var sessions = Sessions.new(limits)
   expect sessions.refusal("192.0.2.1:1", bucket: 0) is none
   expect sessions.refusal("192.0.2.1:2", bucket: 1) is none
@@ -75,7 +75,7 @@ test "every bit of an IPv4 address or an IPv6 /64 tells networks apart, and noth
 const ann = Sender { address: :v4(1), port: 1 }
 const bo = Sender { address: :v4(1), port: 2 }
 
-test "a session that's ended early is remembered only while one of its cookies is valid" {
+test "an ended session is remembered only while one of its cookies is valid" {
   var sessions = Sessions.new(Limits { ..limits, idle_buckets: 20 })
   ann_id = sessions.admit(echo_of(ann, 0), 0)
   bo_id = sessions.admit(echo_of(bo, 0), 0)

@@ -26,7 +26,7 @@ test "setting the date doesn't change the bucket" {
   })
 }
 
-test "a packet that isn't a hello gets no reply" {
+test "a hello of the wrong size or protocol gets no reply, and nor does the server's own reply" {
   with_server(() => {
     hello = first_hello()
     expect send("ann", hello[..19]).is_empty()

@@ -109,14 +109,14 @@ test "a forgotten reading can take the number after a check-in, but not the one 
   })
 }
 
-test "a line has the date on which its reading arrived" {
+test "a line has the date on which its reading was handled" {
   with_delivering_server(() => {
     ann = shake_hands("ann")
     move_clock(each(-1h, 1h))
     since = checkpoint()
     _ = send("ann", reading(ann, 1, "a"))
     written = json.parse(since.output()).at("time").text()
-    expect time.parse(written) is some(arrived) and since.at <= arrived.ms() < since.at + 100
+    expect time.parse(written) is some(handled) and since.at <= handled.ms() < since.at + 100
   })
 }
 

@@ -25,7 +25,7 @@ test "an echoed cookie opens one session, however often it's sent" {
   })
 }
 
-test "with no room, a newcomer waits for a session to end" {
+test "with no room, a newcomer waits for a session to expire" {
   with_server([each("--max-sessions", "--max-per-network"), "1", "--idle-buckets", "1"], () => {
     welcome = shake_hands("ann")
     expect shake_hands("bo").is_empty()
@@ -35,7 +35,7 @@ test "with no room, a newcomer waits for a session to end" {
   })
 }
 
-test "each handshake keeps a session alive, and an idle one ends" {
+test "each handshake keeps a session alive, and an idle one expires" {
   with_server(["--bucket", "10s", "--idle-buckets", "3"], () => {
     ann_welcome = shake_hands("ann")
     bo_welcome = shake_hands("bo")
