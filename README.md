@@ -9,43 +9,7 @@ memory with half-open sessions.
 
 To send it a reading, with retries, and then say goodbye:
 
-    python3 - <<'END'
-    import socket, time
-    sensor = socket.socket(type=socket.SOCK_DGRAM)
-    sensor.connect(("127.0.0.1", 9000))
-    sensor.settimeout(1)
-
-    def ask(kind, body, wanted):
-        """Returns the rest of the first reply that starts as wanted, after three tries at most."""
-        for _ in range(3):
-            sensor.send(b"SG\x01" + bytes([kind]) + body)
-            try:
-                while not (reply := sensor.recv(28)).startswith(b"SG\x01" + wanted):
-                    pass
-                return reply[3 + len(wanted):]
-            except OSError:
-                time.sleep(0.1)
-        raise TimeoutError
-
-    def ack_of(session, number, data):
-        ack = ask(5, session + number.to_bytes(8, "big") + data, b"\x06" + session)
-        return int.from_bytes(ack, "big")
-
-    session = None
-    while True:
-        try:
-            welcome = ask(3, ask(1, bytes(16), b"\x02"), b"\x04")
-            last = ack_of(welcome, 0, b"")  # Check in, to learn where to go on.
-            if welcome != session:  # In the same session, a retry has to keep its number.
-                session, number = welcome, last + 1
-            while ack_of(session, number, b"21.5") < number:
-                time.sleep(0.1)  # The output has no room.
-            break
-        except OSError:  # The session may have ended, so shake hands again.
-            time.sleep(1)
-    sensor.send(b"SG\x01\x07" + session)  # A goodbye gets no reply, so it's sent just once.
-    print(f"delivered reading {number} of session {session.hex()}")
-    END
+    python3 examples/send_reading.py 127.0.0.1:9000 21.5
 
 | Option | Default | Meaning |
 |-|-|-|

@@ -4,12 +4,29 @@ import datetime
 import json
 import os
 import signal
+import subprocess
+import sys
 import time
 from pathlib import Path
 
 from support.machine import need_ipv6, need_linux
 from support.outputs import LARGEST, assert_lines, start_on
-from support.sensor import ACK, welcomed_sensor
+from support.sensor import ACK, Sensor, welcomed_sensor
+from support.server import PORT, Server
+
+EXAMPLE = Path(__file__).parent.parent / "examples" / "send_reading.py"
+
+
+def the_example_sensor_delivers_its_reading_and_says_goodbye():
+    with Server.start() as server:
+        command = [sys.executable, EXAMPLE, f"127.0.0.1:{PORT}", "21.5"]
+        printed = subprocess.check_output(command, text=True, timeout=10)
+        Sensor().fetch_echo()  # Once this is answered, the goodbye has been handled.
+        server.stop()
+    line = json.loads(server.output)
+    assert (line["number"], line["data"]) == (1, "32312e35")
+    assert printed == f"delivered reading 1 of session {line['session']}\n"
+    server.assert_last_counts(goodbyes=1, live_sessions=0)
 
 
 def readings_that_are_sent_without_waiting_are_all_written_to_a_file():
@@ -44,6 +61,7 @@ def ctrl_c_stops_the_server_with_a_last_report():
 
 
 need_linux()
+the_example_sensor_delivers_its_reading_and_says_goodbye()
 ctrl_c_stops_the_server_with_a_last_report()
 readings_that_are_sent_without_waiting_are_all_written_to_a_file()
 a_line_shows_its_sender_and_time("127.0.0.1", "127.0.0.1", shown="127.0.0.1")
