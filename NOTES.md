@@ -42,6 +42,5 @@
   and exits with 1. All of that goes for a line that a TCP reader has yet to confirm, too.
 - The output file's last byte is only looked at before the server's first line, and the file is
   taken to be open for appending.
-- Whatever a TCP reader sends to the server is thrown away.
 - A reader that has closed its end is noticed at the next line, and not before.
 - A reading that arrives just as the server is told to stop may get no ack.
